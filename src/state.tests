@@ -1,0 +1,22 @@
+// These tests break each rule in `State.rules` on purpose. The routes never do, so nothing else
+// would notice if a rule were weakened or removed.
+
+fn mill() -> State {
+  var state = State {}
+  state.looms.put("L1", Loom { rollers: [] })
+  state
+}
+
+// Returns whether the rules let someone in this role make this edit.
+fn is_allowed(role: Role, make_edit: fn(edit State)) -> Bool {
+  before = mill()
+  var after = copy before, tx = saved_state.fake_tx("ann", Moment.epoch(), role.rank)
+  make_edit(edit after)
+  saved_state.run_rules(before, after, edit tx)
+  tx.broken_rule is none
+}
+
+test "only a manager changes a loom" {
+  expect is_allowed(:manager, state => state.looms.put("L2", Loom { rollers: [] }))
+  expect not is_allowed(:inspector, state => state.looms.put("L2", Loom { rollers: [] }))
+}
