@@ -1,15 +1,77 @@
-// The mill's people. Nobody joins by themselves.
-import server/http { Anyone, NoLimit, Request, Response }
+// The mill's people. Nobody joins by themselves: a manager adds them.
+import json { Json }
+import server/account
+import server/http { Anyone, Created, NoLimit, Reply, Request, Response, SignedIn, Staff }
 import server/members
 import server/verbs { Verbs }
-import ./state { database }
+import ./paging { Page, Paging }
+import ./state { database, Role }
 
 pub fn add_routes(edit router: http.Router<Text>) {
-  // This hashes a password, so it gets a longer time limit.
-  router.with(members.slow, group => group.write("POST /login", log_in))
+  router.write("POST /logout", log_out)
+  router.read("GET /people", list_people)
+  router.write("DELETE /people/:id", remove_person)
+
+  // These hash a password, so they get a longer time limit.
+  router.with(members.slow, group => {
+    group.write("POST /login", log_in)
+    group.write("PUT /password", change_password)
+
+    // Without `sensitive`, an idempotency key would be saved with a quick hash of the password.
+    group.with(http.Options { sensitive: true }, inner => inner.write("POST /people", add_person))
+  })
 }
 
 // server/members limits the rate of logins itself.
 fn log_in(_: Anyone<NoLimit>, request: Request) -> Response {
   members.log_in_by_name(request, database)
+}
+
+fn log_out(person: SignedIn<Text>, request: Request) -> Response {
+  members.log_out(request, person, database)
+}
+
+data NewPassword is Json { old_password: account.Password, new_password: account.Password }
+
+// This ends all of the person's sessions, and the response has the token of a new one.
+fn change_password(person: SignedIn<Text>, request: Request, sent: NewPassword) -> Response {
+  members.new_password(
+    request,
+    person,
+    sent.old_password,
+    sent.new_password,
+    database,
+    (_, member) => http.json_of(200, view(member)),
+  )
+}
+
+data PersonView is Json { id: Text, name: Text, role: Role }
+
+fn view(member: members.Member) -> PersonView {
+  role = Role.all.first_where(role => role.rank == member.role) else panic("an unknown rank")
+  PersonView { id: member.id, name: member.name, role }
+}
+
+data NewPerson is Json { name: Text, password: Text, role: Role }
+
+fn add_person(manager: Staff<Text>, request: Request, new: NewPerson) -> Response {
+  password = members.hash_password(new.password, database)
+  database.write(request, manager, (_, tx) => {
+    member = members.add_account(edit tx, new.name, password, database)
+    members.set_role(edit tx, member.id, new.role.rank, members.as_staff(manager), database)
+    Created(PersonView { id: member.id, name: member.name, role: new.role }).respond()
+  })
+}
+
+fn list_people(_: Staff<Text>, paging: Paging) -> Page<PersonView> {
+  page = database.members().list(paging.cursor, paging.limit)
+  Page { items: page.items.map(member => view(member)), next: page.next }
+}
+
+// Only someone of a higher role may do this. What the person posted stays, since it's the mill's.
+fn remove_person(manager: Staff<Text>, request: Request, id: Str) -> Response {
+  database.write(request, manager, (_, tx) => {
+    members.remove_account(edit tx, id, members.as_staff(manager), database)
+    http.empty(204)
+  })
 }

@@ -1,0 +1,12 @@
+// Every list is sent a page at a time.
+import json { Json }
+import server/http
+
+pub type PageSize = Int where 1 <= it <= 200
+
+pub data Paging { cursor: Text = "", limit: PageSize = 50 }
+pub Paging is http.Query
+
+// `next` is the cursor of the following page, or null on the last.
+pub data Page<T> { items: List<T>, next: Text? }
+pub Page<T: Json> is Json { writes_null = true }
