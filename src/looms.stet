@@ -1,7 +1,10 @@
 // The routes by which managers set up the mill's looms.
 import error
 import json { Json }
+import server/account
+import server/api_keys
 import server/http { Request, Response, SignedIn, Staff }
+import server/members
 import server/verbs { Verbs }
 import ./paging { Page, Paging }
 import ./state { database, Loom, Rollers }
@@ -10,6 +13,8 @@ import ./units { Label }
 pub fn add_routes(edit router: http.Router<Text>) {
   router.read("GET /looms", list_looms)
   router.write("PUT /looms/:id", set_loom)
+  router.with(members.slow, group => group.write("POST /looms/:id/key", issue_key))
+  router.write("DELETE /looms/:id/key", revoke_key)
 }
 
 data LoomSetup is Json { rollers: Rollers }
@@ -30,5 +35,36 @@ fn set_loom(manager: Staff<Text>, request: Request, id: Label, setup: LoomSetup)
   database.write(request, manager, (state, _) => {
     state.looms.put(id, Loom { rollers: setup.rollers })
     http.json_of(200, LoomView { id, rollers: setup.rollers })
+  })
+}
+
+// A loom has one key, so this ends any that it had. Ten minutes after logging in, the manager has
+// to send their password, so that a stolen session can't make a key that outlasts it.
+fn issue_key(manager: verbs.HasRole<Text, 1>, request: Request, id: Label) -> Response {
+  password = account.password_if_sent(request)
+  api_keys.create(
+    request,
+    manager.caller,
+    password,
+    id,
+    database,
+    password_grace: 600s,
+    rights: :team(id),
+    (state, tx, issued) => {
+      if not state.looms.has(id) { fail error.not_found() }
+      for key in api_keys.list(tx.members, :team(id)) {
+        if key.id != issued.id { api_keys.revoke(edit tx, :team(id), key.id) }
+      }
+
+      http.json(201, json.object().put("loom", id).finish())
+    },
+  )
+}
+
+fn revoke_key(manager: Staff<Text>, request: Request, id: Label) -> Response {
+  database.write(request, manager, (state, tx) => {
+    if not state.looms.has(id) { fail error.not_found() }
+    api_keys.revoke_team_keys(edit tx, id)
+    http.empty(204)
   })
 }

@@ -1,5 +1,5 @@
-import server/scenarios { anonymous }
-import ./scenes { hired, logged_in, with_server }
+import server/scenarios { anonymous, wait }
+import ./scenes { hired, logged_in, loom_with_key, Mill, open_mill, with_server }
 
 with scenarios
 
@@ -32,5 +32,31 @@ test "an inspector can page through the looms, but can't change one" {
     second = inspector.get("/looms?limit=1&cursor={first.text_at("next")}")
     expect first.text_at("items.0.id") == "L1" and second.text_at("items.0.id") == "L2"
     expect second.json_at("next") == "null"
+  })
+}
+
+test "a loom's key works until it's replaced or revoked" {
+  with_server(() => {
+    Mill { manager, loom, .. } = open_mill()
+    expect loom.post("/cloths", `{"id":"C1"}`).status() == 201
+
+    renewed = loom_with_key(manager, "L1")
+    expect loom.post("/cloths", `{"id":"C2"}`).status() == 401
+    expect renewed.post("/cloths", `{"id":"C2"}`).status() == 201
+
+    expect manager.delete("/looms/L1/key").status() == 204
+    expect renewed.post("/cloths", `{"id":"C3"}`).status() == 401
+  })
+}
+
+test "a key takes a loom that exists, and a manager who has just logged in or sends a password" {
+  with_server(() => {
+    Mill { manager, inspector, .. } = open_mill()
+    expect manager.post("/looms/L9/key", "").status() == 404
+    expect inspector.post("/looms/L1/key", "").status() == 403
+
+    wait(11m)
+    expect manager.post("/looms/L1/key", "").status() == 403
+    expect manager.post("/looms/L1/key", `{"password":"mia password"}`).status() == 201
   })
 }

@@ -10,12 +10,16 @@ import server/http
 import server/members
 import server/saved_state
 import ./accounts
+import ./cloths
 import ./looms
+import ./weaving
 import ./state { database, Role }
 
 fn add_routes(edit router: http.Router<Text>) {
   accounts.add_routes(edit router)
   looms.add_routes(edit router)
+  weaving.add_routes(edit router)
+  cloths.add_routes(edit router)
   router.health("/healthz", () => true)
 }
 

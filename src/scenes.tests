@@ -20,3 +20,22 @@ pub fn hired(boss: TestClient, name: Str, role: Str) -> TestClient {
   expect boss.post("/people", new_person(name, role)).status() == 201
   logged_in(name)
 }
+
+pub fn loom_with_key(manager: TestClient, id: Str) -> TestClient {
+  rollers = `{"rollers":[{"name":"take-up","circumference_mm":500}]}`
+  expect manager.put("/looms/{id}", rollers).status() == 200
+  key = manager.post("/looms/{id}/key", "").text_at("key")
+  as_user(id).with_header("authorization", "Bearer {key}")
+}
+
+// A manager, an inspector and the loom L1, whose take-up roller is 500 mm around.
+pub data Mill { manager: TestClient, inspector: TestClient, loom: TestClient }
+
+pub fn open_mill() -> Mill {
+  manager = hired(logged_in("admin"), "mia", "manager")
+  Mill {
+    manager,
+    inspector: hired(manager, "ivo", "inspector"),
+    loom: loom_with_key(manager, "L1"),
+  }
+}

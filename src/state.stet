@@ -17,7 +17,22 @@ pub type Rollers = List<Roller> where it.size <= 20, "can have at most 20 roller
 
 pub data Loom { rollers: Rollers }
 
-pub type State { pub looms: store.Table<Text, Loom> = store.Table() }
+// A cloth is one piece as the loom wove it, however it's cut later. `woven` holds its length.
+pub type Stage = weaving | woven(Length)
+pub data Cloth { loom: Text, started_at: Moment, stage: Stage }
+
+pub fn Cloth.woven_mm(self) -> Length? {
+  match @stage {
+    :weaving => none
+    :woven(length) => length
+  }
+}
+
+pub type State {
+  pub looms: store.Table<Text, Loom> = store.Table(),
+  pub cloths: store.Table<Text, Cloth> = store.Table(),
+}
+
 pub State is store.Tables
 
 pub const database = saved_state.Database<State>.new()
@@ -26,10 +41,15 @@ pub State is saved_state.Stored {
   keeps_members = true
 
   fn rules(before: State, after: State, edit tx: Tx) {
-    State { looms } = after  // A new table won't compile until it's listed here.
+    State { looms, cloths } = after  // A new table won't compile until it's listed here.
     is_manager = tx.role >= Role.manager.rank
 
     only_managers = looms.all_changes(before.looms, (_, _, _) => is_manager)
     tx.guard_rule("only a manager changes a loom", only_managers)
+
+    same_loom =
+      cloths.all_changes(before.cloths, (_, was, now) => { was is none or now?.loom == was?.loom })
+
+    tx.guard_rule("a cloth stays with the loom that wove it", same_loom)
   }
 }

@@ -4,6 +4,7 @@
 fn mill() -> State {
   var state = State {}
   state.looms.put("L1", Loom { rollers: [] })
+  state.cloths.put("C1", Cloth { loom: "L1", started_at: Moment.epoch(), stage: :weaving })
   state
 }
 
@@ -19,4 +20,9 @@ fn is_allowed(role: Role, make_edit: fn(edit State)) -> Bool {
 test "only a manager changes a loom" {
   expect is_allowed(:manager, state => state.looms.put("L2", Loom { rollers: [] }))
   expect not is_allowed(:inspector, state => state.looms.put("L2", Loom { rollers: [] }))
+}
+
+test "a cloth stays with the loom that wove it" {
+  expect not is_allowed(:admin, state => _ = state.cloths.update("C1", it => { it.loom = "L2" }))
+  expect not is_allowed(:admin, state => state.cloths.remove("C1"))
 }

@@ -1,0 +1,52 @@
+// The routes that looms call. Each signs in with its own key, which works nowhere else.
+import error
+import json { Json }
+import server/api_keys
+import server/http { Created, Reply, Request, Response, SignedIn }
+import server/saved_state { Tx }
+import server/verbs { Verbs }
+import ./cloths
+import ./state { Cloth, database, State }
+import ./units { Label, Length }
+
+pub fn add_routes(edit router: http.Router<Text>) {
+  router.with(http.Options { caller_kinds: ["team_key"] }, group => {
+    group.write("POST /cloths", start_cloth)
+    group.write("PUT /cloths/:id/woven", set_woven_length)
+  })
+}
+
+fn loom_of(tx: Tx, key: SignedIn<Text>) -> Text {
+  api_keys.team_of(tx.members, key) else fail error.forbidden("that key has been revoked")
+}
+
+// Another loom's cloth gets 404, as if it didn't exist.
+fn own_cloth(state: State, loom: Str, id: Str) -> Cloth {
+  claim if succeeds { result.loom == loom }
+
+  cloth = error.found(state.cloths.get(id))
+  if cloth.loom != loom { fail error.not_found() }
+  cloth
+}
+
+data NewCloth is Json { id: Label }
+
+fn start_cloth(key: SignedIn<Text>, request: Request, new: NewCloth) -> Response {
+  database.write(request, key, (state, tx) => {
+    if state.cloths.has(new.id) { fail error.conflict("a cloth has that label", code: "taken") }
+    cloth = Cloth { loom: loom_of(tx, key), started_at: tx.now, stage: :weaving }
+    state.cloths.insert(new.id, cloth)
+    Created(cloths.view(new.id, cloth)).respond()
+  })
+}
+
+data Woven is Json { woven_mm: Length }
+
+fn set_woven_length(key: SignedIn<Text>, request: Request, id: Label, sent: Woven) -> Response {
+  database.write(request, key, (state, tx) => {
+    var cloth = own_cloth(state, loom_of(tx, key), id)
+    cloth.stage = :woven(sent.woven_mm)
+    state.cloths.put(id, cloth)
+    http.json_of(200, cloths.view(id, cloth))
+  })
+}
