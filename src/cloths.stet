@@ -1,15 +1,17 @@
-// The routes by which people look up a cloth.
+// The routes by which people look up a cloth and its events.
 import error
 import json { Json }
-import server/http { Request, SignedIn }
+import server/http { Request, Response, SignedIn, Staff }
 import server/verbs { Verbs }
 import ./paging { Page, Paging }
-import ./state { Cloth, database }
+import ./state { Cloth, database, Event, EventKind }
 import ./units { Label }
 
 pub fn add_routes(edit router: http.Router<Text>) {
   router.read("GET /cloths", list_cloths)
   router.read("GET /cloths/:id", show_cloth)
+  router.read("GET /cloths/:id/events", list_events)
+  router.write("DELETE /cloths/:id/events/:event", strike_out_event)
 }
 
 pub data ClothView { id: Text, loom: Text, started_at: Moment, woven_mm: Int? }
@@ -28,4 +30,29 @@ fn list_cloths(_: SignedIn<Text>, request: Request, paging: Paging) -> Page<Clot
 
 fn show_cloth(_: SignedIn<Text>, request: Request, id: Label) -> ClothView {
   database.read(request, state => view(id, error.found(state.cloths.get(id))))
+}
+
+pub data EventView { id: Text, kind: EventKind, at_mm: Int, note: Text }
+pub EventView is Json
+
+pub fn event_view(id: Str, event: Event) -> EventView {
+  EventView { id, kind: event.kind, at_mm: event.at_mm, note: event.note }
+}
+
+fn list_events(_: SignedIn<Text>, request: Request, id: Label, paging: Paging) -> Page<EventView> {
+  database.read(request, state => {
+    if not state.cloths.has(id) { fail error.not_found() }
+    events = state.events.all_by(it => it.place).under(id)
+    page = events.page(paging.cursor, paging.limit, (key, event) => event_view(key.1, event))
+    Page { items: page.items, next: page.next }
+  })
+}
+
+// Without this, one wild reading would keep a loom from ever posting the cloth's true length.
+fn strike_out_event(manager: Staff<Text>, request: Request, id: Label, event: Str) -> Response {
+  database.write(request, manager, (state, _) => {
+    if not state.events.has((id, event)) { fail error.not_found() }
+    state.events.remove((id, event))
+    http.empty(204)
+  })
 }

@@ -2,7 +2,7 @@
 import json { Json }
 import server/saved_state { Tx }
 import server/store
-import ./units { Label, Length }
+import ./units { Label, Length, Note, Position }
 
 // Each role includes the ones with a lower rank. The rank is what's stored with an account.
 pub table Role | rank: Int {
@@ -28,9 +28,23 @@ pub fn Cloth.woven_mm(self) -> Length? {
   }
 }
 
+pub type EventKind = stop | yarn_change
+
+// `at_mm` is how much of the cloth had been woven.
+pub data Event { kind: EventKind, at_mm: Position, note: Note }
+
+pub data EventIndexes { place: store.Index<(Text, Int)> }
+
+pub EventIndexes is store.Indexes<(Text, Text), Event> {
+  fn add_keys(edit self, key: (Text, Text), event: Event) { @place.add((key.0, event.at_mm)) }
+}
+
 pub type State {
   pub looms: store.Table<Text, Loom> = store.Table(),
   pub cloths: store.Table<Text, Cloth> = store.Table(),
+
+  // by cloth and id
+  pub events: store.Table<(Text, Text), Event, store.InMemory, EventIndexes> = store.Table(),
 }
 
 pub State is store.Tables
@@ -41,7 +55,7 @@ pub State is saved_state.Stored {
   keeps_members = true
 
   fn rules(before: State, after: State, edit tx: Tx) {
-    State { looms, cloths } = after  // A new table won't compile until it's listed here.
+    State { looms, cloths, events } = after  // A new table won't compile until it's listed here.
     is_manager = tx.role >= Role.manager.rank
 
     only_managers = looms.all_changes(before.looms, (_, _, _) => is_manager)
@@ -51,5 +65,8 @@ pub State is saved_state.Stored {
       cloths.all_changes(before.cloths, (_, was, now) => { was is none or now?.loom == was?.loom })
 
     tx.guard_rule("a cloth stays with the loom that wove it", same_loom)
+
+    events_kept = events.all_changes(before.events, (_, was, _) => was is none or is_manager)
+    tx.guard_rule("only a manager strikes out an event", events_kept)
   }
 }

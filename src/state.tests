@@ -5,6 +5,7 @@ fn mill() -> State {
   var state = State {}
   state.looms.put("L1", Loom { rollers: [] })
   state.cloths.put("C1", Cloth { loom: "L1", started_at: Moment.epoch(), stage: :weaving })
+  state.events.put(("C1", "e1"), Event { kind: :stop, at_mm: 5, note: "" })
   state
 }
 
@@ -25,4 +26,9 @@ test "only a manager changes a loom" {
 test "a cloth stays with the loom that wove it" {
   expect not is_allowed(:admin, state => _ = state.cloths.update("C1", it => { it.loom = "L2" }))
   expect not is_allowed(:admin, state => state.cloths.remove("C1"))
+}
+
+test "only a manager strikes out an event" {
+  expect is_allowed(:manager, state => state.events.remove(("C1", "e1")))
+  expect not is_allowed(:inspector, state => state.events.remove(("C1", "e1")))
 }

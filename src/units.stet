@@ -6,6 +6,9 @@ pub const meter = 1_000
 pub const longest_cloth = 10_000 * meter
 
 pub type Length = Int where 1 <= it <= longest_cloth
+pub type Position = Int where 0 <= it <= longest_cloth
+
+pub type Note = Text where it.size <= 500
 
 // What the mill writes on a loom, a roller, a cloth or a roll. It's safe to put in a path.
 pub type Label = Text

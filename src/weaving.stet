@@ -6,12 +6,13 @@ import server/http { Created, Reply, Request, Response, SignedIn }
 import server/saved_state { Tx }
 import server/verbs { Verbs }
 import ./cloths
-import ./state { Cloth, database, State }
-import ./units { Label, Length }
+import ./state { Cloth, database, Event, EventKind, State }
+import ./units { Label, Length, Note, Position }
 
 pub fn add_routes(edit router: http.Router<Text>) {
   router.with(http.Options { caller_kinds: ["team_key"] }, group => {
     group.write("POST /cloths", start_cloth)
+    group.write("POST /cloths/:id/events", add_event)
     group.write("PUT /cloths/:id/woven", set_woven_length)
   })
 }
@@ -40,11 +41,39 @@ fn start_cloth(key: SignedIn<Text>, request: Request, new: NewCloth) -> Response
   })
 }
 
+const max_events_per_cloth = 20_000
+
+data NewEvent is Json { kind: EventKind, at_mm: Position, note: Note = "" }
+
+// A loom that has been offline may post its events late, and in any order.
+fn add_event(key: SignedIn<Text>, request: Request, id: Label, new: NewEvent) -> Response {
+  database.write(request, key, (state, tx) => {
+    cloth = own_cloth(state, loom_of(tx, key), id)
+    if cloth.woven_mm() is some(length) and new.at_mm > length {
+      fail error.new(422, "that's past the end of the cloth", code: "past_the_end")
+    }
+
+    if state.events.count_under(id) >= max_events_per_cloth {
+      fail error.conflict("this cloth has too many events", code: "too_many_events")
+    }
+
+    event_id = tx.new_id()
+    event = Event { kind: new.kind, at_mm: new.at_mm, note: new.note }
+    state.events.insert((id, event_id), event)
+    Created(cloths.event_view(event_id, event)).respond()
+  })
+}
+
 data Woven is Json { woven_mm: Length }
 
 fn set_woven_length(key: SignedIn<Text>, request: Request, id: Label, sent: Woven) -> Response {
   database.write(request, key, (state, tx) => {
     var cloth = own_cloth(state, loom_of(tx, key), id)
+    furthest = state.events.all_by(it => it.place).under(id).reversed().limit(1).values()
+    if furthest.any(event => event.at_mm > sent.woven_mm) {
+      fail error.conflict("the cloth has an event past that length", code: "event_past_the_end")
+    }
+
     cloth.stage = :woven(sent.woven_mm)
     state.cloths.put(id, cloth)
     http.json_of(200, cloths.view(id, cloth))

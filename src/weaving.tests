@@ -21,6 +21,36 @@ test "nobody else writes about a loom's cloth" {
     other = loom_with_key(manager, "L2")
     _ = loom.post("/cloths", `{"id":"C1"}`)
     expect other.put("/cloths/C1/woven", `{"woven_mm":5}`).status() == 404
+    expect other.post("/cloths/C1/events", `{"kind":"stop","at_mm":5}`).status() == 404
     expect manager.put("/cloths/C1/woven", `{"woven_mm":5}`).status() == 401
+  })
+}
+
+test "events may come late, and are listed in the order that they were woven" {
+  with_server(() => {
+    Mill { inspector, loom, .. } = open_mill()
+    _ = loom.post("/cloths", `{"id":"C1"}`)
+    _ = loom.post("/cloths/C1/events", `{"kind":"stop","at_mm":900,"note":"weft break"}`)
+    _ = loom.put("/cloths/C1/woven", `{"woven_mm":1000}`)
+    expect loom.post("/cloths/C1/events", `{"kind":"yarn_change","at_mm":0}`).status() == 201
+    expect loom.post("/cloths/C1/events", `{"kind":"stop","at_mm":1000}`).status() == 201
+    expect loom.post("/cloths/C1/events", `{"kind":"stop","at_mm":1001}`).status() == 422
+
+    events = inspector.get("/cloths/C1/events")
+    expect [0, 1, 2].map(i => events.int_at("items.{i}.at_mm")) == [0, 900, 1000]
+    expect events.text_at("items.1.note") == "weft break"
+  })
+}
+
+test "a cloth can't end before an event, until a manager strikes that out" {
+  with_server(() => {
+    Mill { manager, inspector, loom } = open_mill()
+    _ = loom.post("/cloths", `{"id":"C1"}`)
+    _ = loom.post("/cloths/C1/events", `{"kind":"stop","at_mm":1000}`)
+    wild = loom.post("/cloths/C1/events", `{"kind":"stop","at_mm":1001}`).text_at("id")
+    expect loom.put("/cloths/C1/woven", `{"woven_mm":1000}`).status() == 409
+    expect inspector.delete("/cloths/C1/events/{wild}").status() == 403
+    expect manager.delete("/cloths/C1/events/{wild}").status() == 204
+    expect loom.put("/cloths/C1/woven", `{"woven_mm":1000}`).status() == 200
   })
 }
