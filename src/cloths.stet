@@ -14,11 +14,17 @@ pub fn add_routes(edit router: http.Router<Text>) {
   router.write("DELETE /cloths/:id/events/:event", strike_out_event)
 }
 
-pub data ClothView { id: Text, loom: Text, started_at: Moment, woven_mm: Int? }
+pub data ClothView { id: Text, loom: Text, started_at: Moment, woven_mm: Int?, finished_mm: Int? }
 pub ClothView is Json { writes_null = true }
 
 pub fn view(id: Str, cloth: Cloth) -> ClothView {
-  ClothView { id, loom: cloth.loom, started_at: cloth.started_at, woven_mm: cloth.woven_mm() }
+  ClothView {
+    id,
+    loom: cloth.loom,
+    started_at: cloth.started_at,
+    woven_mm: cloth.woven_mm(),
+    finished_mm: cloth.shrinkage()?.finished_mm,
+  }
 }
 
 fn list_cloths(_: SignedIn<Text>, request: Request, paging: Paging) -> Page<ClothView> {

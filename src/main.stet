@@ -12,6 +12,7 @@ import server/saved_state
 import ./accounts
 import ./cloths
 import ./looms
+import ./rolls
 import ./weaving
 import ./state { database, Role }
 
@@ -20,6 +21,7 @@ fn add_routes(edit router: http.Router<Text>) {
   looms.add_routes(edit router)
   weaving.add_routes(edit router)
   cloths.add_routes(edit router)
+  rolls.add_routes(edit router)
   router.health("/healthz", () => true)
 }
 

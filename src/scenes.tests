@@ -39,3 +39,15 @@ pub fn open_mill() -> Mill {
     loom: loom_with_key(manager, "L1"),
   }
 }
+
+// Weaves 100 m, which shrink to one roll of 80 m that's wound forward.
+pub fn finished_cloth(mill: Mill, cloth: Str, roll: Str) {
+  _ = mill.loom.post("/cloths", json.object().put("id", cloth).finish())
+  _ = mill.loom.put("/cloths/{cloth}/woven", `{"woven_mm":100000}`)
+  sent = json.object().put("finished_mm", 80_000).put("roll", roll).put("winding", "forward")
+  expect mill.inspector.post("/cloths/{cloth}/finishing", sent.finish()).status() == 201
+}
+
+pub fn cut_at(at_mm: Int, head: Str, tail: Str) -> Text {
+  json.object().put("at_mm", at_mm).put("head", head).put("tail", tail).finish()
+}

@@ -2,6 +2,7 @@
 import json { Json }
 import server/saved_state { Tx }
 import server/store
+import ./geometry { Piece, Shrinkage }
 import ./units { Label, Length, Note, Position }
 
 // Each role includes the ones with a lower rank. The rank is what's stored with an account.
@@ -18,14 +19,19 @@ pub type Rollers = List<Roller> where it.size <= 20, "can have at most 20 roller
 pub data Loom { rollers: Rollers }
 
 // A cloth is one piece as the loom wove it, however it's cut later. `woven` holds its length.
-pub type Stage = weaving | woven(Length)
+pub type Stage = weaving | woven(Length) | finished(Shrinkage)
 pub data Cloth { loom: Text, started_at: Moment, stage: Stage }
 
 pub fn Cloth.woven_mm(self) -> Length? {
   match @stage {
     :weaving => none
     :woven(length) => length
+    :finished(shrinkage) => shrinkage.woven_mm
   }
+}
+
+pub fn Cloth.shrinkage(self) -> Shrinkage? {
+  if @stage is :finished(shrinkage) { shrinkage } else { none }
 }
 
 pub type EventKind = stop | yarn_change
@@ -39,9 +45,21 @@ pub EventIndexes is store.Indexes<(Text, Text), Event> {
   fn add_keys(edit self, key: (Text, Text), event: Event) { @place.add((key.0, event.at_mm)) }
 }
 
+// A roll that has been cut is kept, with the labels of its two parts.
+pub data Roll { cloth: Text, piece: Piece, cut_into: List<Text> = [] }
+
+pub fn Roll.is_cut(self) -> Bool { not @cut_into.is_empty() }
+
+pub data RollIndexes { cloth: store.Index<Text> }
+
+pub RollIndexes is store.Indexes<Text, Roll> {
+  fn add_keys(edit self, _id: Text, roll: Roll) { @cloth.add(roll.cloth) }
+}
+
 pub type State {
   pub looms: store.Table<Text, Loom> = store.Table(),
   pub cloths: store.Table<Text, Cloth> = store.Table(),
+  pub rolls: store.Table<Text, Roll, store.InMemory, RollIndexes> = store.Table(),
 
   // by cloth and id
   pub events: store.Table<(Text, Text), Event, store.InMemory, EventIndexes> = store.Table(),
@@ -55,7 +73,8 @@ pub State is saved_state.Stored {
   keeps_members = true
 
   fn rules(before: State, after: State, edit tx: Tx) {
-    State { looms, cloths, events } = after  // A new table won't compile until it's listed here.
+    // A new table won't compile until it's listed here.
+    State { looms, cloths, rolls, events } = after
     is_manager = tx.role >= Role.manager.rank
 
     only_managers = looms.all_changes(before.looms, (_, _, _) => is_manager)
@@ -65,6 +84,13 @@ pub State is saved_state.Stored {
       cloths.all_changes(before.cloths, (_, was, now) => { was is none or now?.loom == was?.loom })
 
     tx.guard_rule("a cloth stays with the loom that wove it", same_loom)
+
+    same_stretch = rolls.all_changes(before.rolls, (_, was, now) => match (was, now) {
+      (some(a), some(b)) => a.cloth == b.cloth and a.piece.span == b.piece.span
+      else => true
+    })
+
+    tx.guard_rule("a roll's label always means the same stretch of cloth", same_stretch)
 
     events_kept = events.all_changes(before.events, (_, was, _) => was is none or is_manager)
     tx.guard_rule("only a manager strikes out an event", events_kept)

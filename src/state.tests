@@ -1,10 +1,15 @@
 // These tests break each rule in `State.rules` on purpose. The routes never do, so nothing else
 // would notice if a rule were weakened or removed.
 
+import ./geometry { Span }
+
 fn mill() -> State {
   var state = State {}
   state.looms.put("L1", Loom { rollers: [] })
-  state.cloths.put("C1", Cloth { loom: "L1", started_at: Moment.epoch(), stage: :weaving })
+  stage: Stage = :finished(Shrinkage { woven_mm: 100, finished_mm: 80 })
+  state.cloths.put("C1", Cloth { loom: "L1", started_at: Moment.epoch(), stage })
+  piece = Piece { span: Span { start: 0, end: 80 }, winding: :forward }
+  state.rolls.put("R1", Roll { cloth: "C1", piece })
   state.events.put(("C1", "e1"), Event { kind: :stop, at_mm: 5, note: "" })
   state
 }
@@ -31,4 +36,14 @@ test "a cloth stays with the loom that wove it" {
 test "only a manager strikes out an event" {
   expect is_allowed(:manager, state => state.events.remove(("C1", "e1")))
   expect not is_allowed(:inspector, state => state.events.remove(("C1", "e1")))
+}
+
+fn may_edit_roll(make_edit: fn(edit Roll)) -> Bool {
+  is_allowed(:admin, state => _ = state.rolls.update("R1", make_edit))
+}
+
+test "a roll's label always means the same stretch of cloth" {
+  expect may_edit_roll(roll => roll.piece.winding = :backward)
+  expect not may_edit_roll(roll => roll.piece.span = Span { start: 1, end: 80 })
+  expect not may_edit_roll(roll => roll.cloth = "C2")
 }

@@ -69,6 +69,11 @@ data Woven is Json { woven_mm: Length }
 fn set_woven_length(key: SignedIn<Text>, request: Request, id: Label, sent: Woven) -> Response {
   database.write(request, key, (state, tx) => {
     var cloth = own_cloth(state, loom_of(tx, key), id)
+    if cloth.woven_mm() == sent.woven_mm { return http.json_of(200, cloths.view(id, cloth)) }
+    if cloth.stage is :finished(_) {
+      fail error.conflict("that cloth is already finished", code: "finished")
+    }
+
     furthest = state.events.all_by(it => it.place).under(id).reversed().limit(1).values()
     if furthest.any(event => event.at_mm > sent.woven_mm) {
       fail error.conflict("the cloth has an event past that length", code: "event_past_the_end")
