@@ -11,6 +11,7 @@ import server/members
 import server/saved_state
 import ./accounts
 import ./cloths
+import ./faults
 import ./looms
 import ./rolls
 import ./weaving
@@ -22,6 +23,7 @@ fn add_routes(edit router: http.Router<Text>) {
   weaving.add_routes(edit router)
   cloths.add_routes(edit router)
   rolls.add_routes(edit router)
+  faults.add_routes(edit router)
   router.health("/healthz", () => true)
 }
 

@@ -84,6 +84,10 @@ fn undo_finishing(person: SignedIn<Text>, request: Request, id: Label) -> Respon
   database.write(request, person, (state, _) => {
     var cloth = error.found(state.cloths.get(id))
     shrinkage = error.found(cloth.shrinkage())
+    if state.faults.count_under(id) > 0 {
+      fail error.conflict("withdraw the cloth's faults first", code: "has_faults")
+    }
+
     cloth.stage = :woven(shrinkage.woven_mm)
     state.cloths.put(id, cloth)
     for roll in state.rolls.all_with_key(it => it.cloth, id).keys() { state.rolls.remove(roll) }

@@ -51,3 +51,7 @@ pub fn finished_cloth(mill: Mill, cloth: Str, roll: Str) {
 pub fn cut_at(at_mm: Int, head: Str, tail: Str) -> Text {
   json.object().put("at_mm", at_mm).put("head", head).put("tail", tail).finish()
 }
+
+pub fn fault_at(kind: Str, at_mm: Int, length_mm: Int) -> Text {
+  json.object().put("kind", kind).put("at_mm", at_mm).put("length_mm", length_mm).finish()
+}

@@ -2,8 +2,8 @@
 import json { Json }
 import server/saved_state { Tx }
 import server/store
-import ./geometry { Piece, Shrinkage }
-import ./units { Label, Length, Note, Position }
+import ./geometry { Piece, Shrinkage, Span }
+import ./units { FaultKind, Label, Length, Note, Position }
 
 // Each role includes the ones with a lower rank. The rank is what's stored with an account.
 pub table Role | rank: Int {
@@ -56,16 +56,25 @@ pub RollIndexes is store.Indexes<Text, Roll> {
   fn add_keys(edit self, _id: Text, roll: Roll) { @cloth.add(roll.cloth) }
 }
 
+// `span` is on the finished scale of the whole cloth, and `inspector` is the id of whoever posted
+// it.
+pub data Fault { kind: FaultKind, span: Span, note: Note, inspector: Text }
+
 pub type State {
   pub looms: store.Table<Text, Loom> = store.Table(),
   pub cloths: store.Table<Text, Cloth> = store.Table(),
   pub rolls: store.Table<Text, Roll, store.InMemory, RollIndexes> = store.Table(),
 
   // by cloth and id
+  pub faults: store.Table<(Text, Text), Fault> = store.Table(),
   pub events: store.Table<(Text, Text), Event, store.InMemory, EventIndexes> = store.Table(),
 }
 
 pub State is store.Tables
+
+pub fn State.shrinkage_of(self, roll: Roll) -> Shrinkage {
+  @cloths.get(roll.cloth)?.shrinkage() else panic("only a finished cloth has rolls")
+}
 
 pub const database = saved_state.Database<State>.new()
 
@@ -74,7 +83,7 @@ pub State is saved_state.Stored {
 
   fn rules(before: State, after: State, edit tx: Tx) {
     // A new table won't compile until it's listed here.
-    State { looms, cloths, rolls, events } = after
+    State { looms, cloths, rolls, faults, events } = after
     is_manager = tx.role >= Role.manager.rank
 
     only_managers = looms.all_changes(before.looms, (_, _, _) => is_manager)
@@ -91,6 +100,17 @@ pub State is saved_state.Stored {
     })
 
     tx.guard_rule("a roll's label always means the same stretch of cloth", same_stretch)
+
+    // A fault's woven place comes from its span and its cloth's two lengths, so all three are
+    // fixed.
+    faults_fixed = faults.all_changes(before.faults, (_, was, now) => was is none or now is none)
+    tx.guard_rule("a fault is never edited", faults_fixed)
+
+    scale_fixed = cloths.all_changes(before.cloths, (id, was, now) => {
+      was?.stage == now?.stage or faults.count_under(id) == 0
+    })
+
+    tx.guard_rule("a cloth that has faults keeps its lengths", scale_fixed)
 
     events_kept = events.all_changes(before.events, (_, was, _) => was is none or is_manager)
     tx.guard_rule("only a manager strikes out an event", events_kept)

@@ -1,8 +1,6 @@
 // These tests break each rule in `State.rules` on purpose. The routes never do, so nothing else
 // would notice if a rule were weakened or removed.
 
-import ./geometry { Span }
-
 fn mill() -> State {
   var state = State {}
   state.looms.put("L1", Loom { rollers: [] })
@@ -10,6 +8,8 @@ fn mill() -> State {
   state.cloths.put("C1", Cloth { loom: "L1", started_at: Moment.epoch(), stage })
   piece = Piece { span: Span { start: 0, end: 80 }, winding: :forward }
   state.rolls.put("R1", Roll { cloth: "C1", piece })
+  span = Span { start: 10, end: 20 }
+  state.faults.put(("C1", "f1"), Fault { kind: "slub", span, note: "", inspector: "ivo" })
   state.events.put(("C1", "e1"), Event { kind: :stop, at_mm: 5, note: "" })
   state
 }
@@ -46,4 +46,24 @@ test "a roll's label always means the same stretch of cloth" {
   expect may_edit_roll(roll => roll.piece.winding = :backward)
   expect not may_edit_roll(roll => roll.piece.span = Span { start: 1, end: 80 })
   expect not may_edit_roll(roll => roll.cloth = "C2")
+}
+
+test "a fault is never edited" {
+  expect is_allowed(:admin, state => state.faults.remove(("C1", "f1")))
+  expect not is_allowed(:admin, state => {
+    _ = state.faults.update(("C1", "f1"), fault => { fault.span = Span { start: 11, end: 21 } })
+  })
+}
+
+fn remeasure(edit state: State) {
+  shrinkage = Shrinkage { woven_mm: 101, finished_mm: 80 }
+  _ = state.cloths.update("C1", cloth => { cloth.stage = :finished(shrinkage) })
+}
+
+test "a cloth that has faults keeps its lengths" {
+  expect not is_allowed(:admin, remeasure)
+  expect is_allowed(:admin, state => {
+    state.faults.remove(("C1", "f1"))
+    remeasure(edit state)
+  })
 }

@@ -15,6 +15,11 @@ pub type Label = Text
   where is_label(it),
     "must be up to 64 letters, digits, dots, hyphens or underscores, and begin with a letter or a digit"
 
+// The mill's own word for a kind of fault. Capitals are refused, so that "Hole" can't miss the
+// penalty for "hole".
+pub type FaultKind = Text
+  where is_label(it) and it == it.lower_ascii(), "must be a label in lower case, such as broken_end"
+
 fn is_label(text: Str) -> Bool {
   first = text.get(0) else return false
   text.size <= 64

@@ -1,0 +1,113 @@
+// The routes by which inspectors post the faults that they find on a roll.
+import error
+import json { Json }
+import server/http { Created, Reply, Request, Response, SignedIn }
+import server/verbs { Verbs }
+import ./geometry { Piece, Shrinkage, Span, Winding }
+import ./paging { Page, Paging }
+import ./state { database, Fault, Role, State }
+import ./units { FaultKind, Label, Length, meter, Note, Position }
+
+pub fn add_routes(edit router: http.Router<Text>) {
+  router.write("POST /rolls/:id/faults", add_fault)
+  router.read("GET /rolls/:id/faults", list_faults)
+  router.write("DELETE /rolls/:id/faults/:fault", withdraw_fault)
+}
+
+// `at_mm` and `length_mm` are of the part that's on the roll, as that's wound now. The woven
+// positions are of the whole fault, so they're the same on every roll that has any of it.
+pub data FaultView {
+  id: Text,
+  kind: Text,
+  at_mm: Int,
+  length_mm: Int,
+  woven_from_mm: Int,
+  woven_to_mm: Int,
+  note: Text,
+}
+
+pub FaultView is Json
+
+// Returns none if no part of the fault is on this piece.
+pub fn view(id: Str, fault: Fault, piece: Piece, shrinkage: Shrinkage) -> FaultView? {
+  seen = try piece.on_roll(fault.span)
+  FaultView {
+    id,
+    kind: fault.kind,
+    at_mm: seen.start,
+    length_mm: seen.length(),
+    woven_from_mm: shrinkage.as_woven(fault.span.start),
+    woven_to_mm: shrinkage.as_woven(fault.span.end),
+    note: fault.note,
+  }
+}
+
+// `winding` is how the roll was wound when the fault was measured, if it may have been rewound
+// since.
+data NewFault {
+  kind: FaultKind,
+  at_mm: Position,
+  length_mm: Length = 1,
+  winding: Winding? = none,
+  note: Note = "",
+}
+
+NewFault is Json
+
+// The roll may have been cut since it was inspected. Its label still means the same cloth.
+fn add_fault(person: SignedIn<Text>, request: Request, id: Label, new: NewFault) -> Response {
+  database.write(request, person, (state, tx) => {
+    roll = error.found(state.rolls.get(id))
+    end = new.at_mm + new.length_mm
+    if end > roll.piece.length() {
+      fail error.new(422, "that's past the end of the roll", code: "past_the_end")
+    }
+
+    as_measured = roll.piece.wound(new.winding else roll.piece.winding)
+    span = as_measured.on_cloth(Span { start: new.at_mm, end })
+    fault = Fault { kind: new.kind, span, note: new.note, inspector: tx.user_id }
+    fault_id = tx.new_id()
+    state.faults.insert((roll.cloth, fault_id), fault)
+    check_quota(state, roll.cloth)
+
+    shown = view(fault_id, fault, roll.piece, state.shrinkage_of(roll))
+    Created(shown else panic("the fault was just placed on this roll")).respond()
+  })
+}
+
+// These bound the work of a report, which scores a long fault once for each meter.
+const max_faults_per_cloth = 5_000
+const max_fault_length_per_cloth = 100_000 * meter
+
+fn check_quota(state: State, cloth: Str) {
+  lengths = state.faults.all().under(cloth).map(row => row.value().span.length())
+  if lengths.size > max_faults_per_cloth or lengths.sum() > max_fault_length_per_cloth {
+    fail error.conflict("this cloth has too many faults", code: "too_many_faults")
+  }
+}
+
+fn list_faults(_: SignedIn<Text>, request: Request, id: Label, paging: Paging) -> Page<FaultView> {
+  database.read(request, state => {
+    roll = error.found(state.rolls.get(id))
+    shrinkage = state.shrinkage_of(roll)
+    page = state.faults.all().under(roll.cloth).page(paging.cursor, paging.limit, (key, fault) => {
+      view(key.1, fault, roll.piece, shrinkage)
+    })
+
+    Page { items: page.items, next: page.next }
+  })
+}
+
+fn withdraw_fault(person: SignedIn<Text>, request: Request, id: Label, fault: Str) -> Response {
+  database.write(request, person, (state, tx) => {
+    roll = error.found(state.rolls.get(id))
+    found = error.found(state.faults.get((roll.cloth, fault)))
+    if roll.piece.on_roll(found.span) is none { fail error.not_found() }
+    if found.inspector != tx.user_id and tx.role < Role.manager.rank {
+      fail error.forbidden("only a manager can withdraw someone else's fault")
+    }
+
+    state.faults.remove((roll.cloth, fault))
+    http.empty(204)
+  })
+}

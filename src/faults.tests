@@ -1,0 +1,82 @@
+import tasks
+import server/scenarios
+import ./scenes { cut_at, fault_at, finished_cloth, hired, open_mill, with_server }
+
+with scenarios
+
+// The first fault's place and length on the roll, and where it begins and ends as woven.
+fn first_place(faults: scenarios.Reply) -> List<Int> {
+  ["at_mm", "length_mm", "woven_from_mm", "woven_to_mm"].map(it => faults.int_at("items.0.{it}"))
+}
+
+test "a fault keeps its woven place through a rewinding and a cut across it" {
+  with_server(() => {
+    mill = open_mill()
+    ivo = mill.inspector
+    finished_cloth(mill, "C1", "R1")
+    expect ivo.post("/rolls/R1/faults", fault_at("bar", 8_000, 400)).status() == 201
+    expect first_place(ivo.get("/rolls/R1/faults")) == [8_000, 400, 10_000, 10_500]
+
+    _ = ivo.put("/rolls/R1/winding", `{"winding":"backward"}`)
+    expect first_place(ivo.get("/rolls/R1/faults")) == [71_600, 400, 10_000, 10_500]
+
+    _ = ivo.post("/rolls/R1/cut", cut_at(71_700, "A", "B"))
+    expect first_place(ivo.get("/rolls/A/faults")) == [71_600, 100, 10_000, 10_500]
+    expect first_place(ivo.get("/rolls/B/faults")) == [0, 300, 10_000, 10_500]
+
+    // This was measured before the cut, and posted after it.
+    late = ivo.post("/rolls/R1/faults", fault_at("hole", 0, 4))
+    expect late.int_at("woven_from_mm") == 99_995 and late.int_at("woven_to_mm") == 100_000
+    expect ivo.get("/rolls/A/faults").int_at("items.size") == 2
+    expect ivo.get("/rolls/B/faults").int_at("items.size") == 1
+  })
+}
+
+test "a fault that names its winding lands in one place, whoever rewinds the roll meanwhile" {
+  with_server(() => {
+    mill = open_mill()
+    finished_cloth(mill, "C1", "R1")
+    fault = `{"kind":"slub","at_mm":800,"winding":"forward"}`
+    _ = simulate(
+      only: [],
+      () => tasks.all(
+        () => mill.manager.put("/rolls/R1/winding", `{"winding":"backward"}`),
+        () => mill.inspector.post("/rolls/R1/faults", fault),
+      ),
+    )
+
+    expect first_place(mill.inspector.get("/rolls/R1/faults")) == [79_199, 1, 1_000, 1_001]
+  })
+}
+
+test "a fault has to fit on its roll, and have a kind in lower case" {
+  with_server(() => {
+    mill = open_mill()
+    finished_cloth(mill, "C1", "R1")
+    expect mill.inspector.post("/rolls/R1/faults", fault_at("slub", 79_990, 10)).status() == 201
+    expect mill.inspector.post("/rolls/R1/faults", fault_at("slub", 79_990, 11)).status() == 422
+    expect mill.inspector.post("/rolls/R1/faults", fault_at("slub", -1, 1)).status() == 400
+    expect mill.inspector.post("/rolls/R1/faults", fault_at("slub", 5, 0)).status() == 400
+    expect mill.inspector.post("/rolls/R1/faults", fault_at("Slub", 5, 1)).status() == 400
+    expect mill.inspector.post("/rolls/R2/faults", fault_at("slub", 5, 1)).status() == 404
+  })
+}
+
+test "a fault is withdrawn by its inspector or a manager, and only then can finishing be undone" {
+  with_server(() => {
+    mill = open_mill()
+    finished_cloth(mill, "C1", "R1")
+    ids = [1, 2].map(at => {
+      mill.inspector.post("/rolls/R1/faults", fault_at("slub", at, 1)).text_at("id")
+    })
+
+    _ = mill.inspector.post("/rolls/R1/cut", cut_at(100, "A", "B"))
+    expect hired(mill.manager, "una", "inspector").delete("/rolls/A/faults/{ids[0]}").status()
+      == 403
+    expect mill.inspector.delete("/rolls/B/faults/{ids[0]}").status() == 404
+    expect mill.inspector.delete("/rolls/A/faults/{ids[0]}").status() == 204
+    expect mill.inspector.delete("/cloths/C1/finishing").text_at("error") == "has_faults"
+    expect mill.manager.delete("/rolls/A/faults/{ids[1]}").status() == 204
+    expect mill.inspector.delete("/cloths/C1/finishing").status() == 204
+  })
+}
