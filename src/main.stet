@@ -13,7 +13,9 @@ import ./accounts
 import ./cloths
 import ./faults
 import ./looms
+import ./reports
 import ./rolls
+import ./standard
 import ./weaving
 import ./state { database, Role }
 
@@ -24,6 +26,8 @@ fn add_routes(edit router: http.Router<Text>) {
   cloths.add_routes(edit router)
   rolls.add_routes(edit router)
   faults.add_routes(edit router)
+  standard.add_routes(edit router)
+  reports.add_routes(edit router)
   router.health("/healthz", () => true)
 }
 

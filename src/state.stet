@@ -3,6 +3,7 @@ import json { Json }
 import server/saved_state { Tx }
 import server/store
 import ./geometry { Piece, Shrinkage, Span }
+import ./standard { Standard }
 import ./units { FaultKind, Label, Length, Note, Position }
 
 // Each role includes the ones with a lower rank. The rank is what's stored with an account.
@@ -61,6 +62,8 @@ pub RollIndexes is store.Indexes<Text, Roll> {
 pub data Fault { kind: FaultKind, span: Span, note: Note, inspector: Text }
 
 pub type State {
+  // It has one row at most. As a plain field, it would be copied by every change.
+  standards: store.Table<Text, Standard> = store.Table(),
   pub looms: store.Table<Text, Loom> = store.Table(),
   pub cloths: store.Table<Text, Cloth> = store.Table(),
   pub rolls: store.Table<Text, Roll, store.InMemory, RollIndexes> = store.Table(),
@@ -71,6 +74,13 @@ pub type State {
 }
 
 pub State is store.Tables
+
+pub fn State.standard(self) -> Standard { @standards.get("mill") else standard.initial() }
+pub fn State.set_standard(edit self, take new: Standard) { @standards.put("mill", new) }
+
+pub fn State.loom_of(self, roll: Roll) -> Text {
+  @cloths.get(roll.cloth)?.loom else panic("a cloth is never removed")
+}
 
 pub fn State.shrinkage_of(self, roll: Roll) -> Shrinkage {
   @cloths.get(roll.cloth)?.shrinkage() else panic("only a finished cloth has rolls")
@@ -83,11 +93,12 @@ pub State is saved_state.Stored {
 
   fn rules(before: State, after: State, edit tx: Tx) {
     // A new table won't compile until it's listed here.
-    State { looms, cloths, rolls, faults, events } = after
+    State { standards, looms, cloths, rolls, faults, events } = after
     is_manager = tx.role >= Role.manager.rank
 
     only_managers = looms.all_changes(before.looms, (_, _, _) => is_manager)
-    tx.guard_rule("only a manager changes a loom", only_managers)
+      and standards.all_changes(before.standards, (_, _, _) => is_manager)
+    tx.guard_rule("only a manager changes a loom or the standard", only_managers)
 
     same_loom =
       cloths.all_changes(before.cloths, (_, was, now) => { was is none or now?.loom == was?.loom })

@@ -23,7 +23,9 @@ fn is_allowed(role: Role, make_edit: fn(edit State)) -> Bool {
   tx.broken_rule is none
 }
 
-test "only a manager changes a loom" {
+test "only a manager changes a loom or the standard" {
+  expect is_allowed(:manager, state => state.set_standard(standard.initial()))
+  expect not is_allowed(:inspector, state => state.set_standard(standard.initial()))
   expect is_allowed(:manager, state => state.looms.put("L2", Loom { rollers: [] }))
   expect not is_allowed(:inspector, state => state.looms.put("L2", Loom { rollers: [] }))
 }

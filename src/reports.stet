@@ -1,0 +1,97 @@
+// What managers are told. Nothing here is stored, so a report is never out of date.
+import error
+import format { Flat }
+import json { Json }
+import server/http { Request, Staff }
+import server/verbs { Verbs }
+import ./faults { FaultView }
+import ./geometry { Span }
+import ./grading { Grade }
+import ./paging { Page, PageSize }
+import ./scoring { Flaw, PenaltyTable }
+import ./standard { Standard }
+import ./state { database, Fault, Roll, State }
+import ./units { Label }
+
+pub fn add_routes(edit router: http.Router<Text>) {
+  router.read("GET /reports/rolls", list_grades)
+  router.read("GET /reports/rolls/:id", show_roll_report)
+}
+
+// A fault, with the points that it's charged on one stretch of cloth.
+data Scored { id: Text, fault: Fault, points: Int }
+
+// Scores what's within `span` as if the rest of the cloth didn't exist. It takes no winding, so
+// reversing a roll can't change the result.
+fn score(state: State, cloth: Str, span: Span, table: PenaltyTable) -> List<Scored> {
+  var scored = List<Scored>(), flaws = List<Flaw>()
+  for row in state.faults.all().under(cloth) {
+    fault = row.value()
+    part = fault.span.overlap(span) else continue
+    flaws.push(Flaw { kind: fault.kind, span: part })
+    scored.push(Scored { id: row.key().1, fault, points: 0 })
+  }
+
+  for charge in scoring.charges(flaws, table) { scored[charge.flaw].points += charge.points }
+  scored
+}
+
+data RollGrade is Json {
+  roll: Text,
+  cloth: Text,
+  loom: Text,
+  length_mm: Int,
+  points: Int,
+  points_per_100m: Int,
+  grade: Grade,
+}
+
+fn graded(state: State, id: Str, roll: Roll, scored: [Scored], standard: Standard) -> RollGrade {
+  points = scored.sum(it => it.points)
+  length_mm = roll.piece.length()
+  RollGrade {
+    roll: id,
+    cloth: roll.cloth,
+    loom: state.loom_of(roll),
+    length_mm,
+    points,
+    points_per_100m: grading.points_per_100m(points, length_mm),
+    grade: standard.grade_limits.grade(points, length_mm),
+  }
+}
+
+data WantedRolls is http.Query { loom: Label? = none, cursor: Text = "", limit: PageSize = 50 }
+
+fn list_grades(_: Staff<Text>, request: Request, wanted: WantedRolls) -> Page<RollGrade> {
+  database.read(request, state => {
+    standard = state.standard()
+    page = state.rolls.all().page(wanted.cursor, wanted.limit, (id, roll) => {
+      if roll.is_cut() { return none }
+      if wanted.loom is some(loom) and state.loom_of(roll) != loom { return none }
+      scored = score(state, roll.cloth, roll.piece.span, standard.penalties)
+      graded(state, id, roll, scored, standard)
+    })
+
+    Page { items: page.items, next: page.next }
+  })
+}
+
+data FaultReport is Json { fault: Flat<FaultView>, points: Int }
+data RollReport is Json { grade: Flat<RollGrade>, faults: List<FaultReport> }
+
+fn show_roll_report(_: Staff<Text>, request: Request, id: Label) -> RollReport {
+  database.read(request, state => roll_report(state, id, error.found(state.rolls.get(id))))
+}
+
+fn roll_report(state: State, id: Str, roll: Roll) -> RollReport {
+  standard = state.standard()
+  shrinkage = state.shrinkage_of(roll)
+  scored = score(state, roll.cloth, roll.piece.span, standard.penalties)
+  var reports = scored.map(it => {
+    shown = faults.view(it.id, it.fault, roll.piece, shrinkage) else panic("it was scored here")
+    FaultReport { fault: Flat { value: shown }, points: it.points }
+  })
+
+  reports.sort_by_int(it => it.fault.value.at_mm)
+  RollReport { grade: Flat { value: graded(state, id, roll, scored, standard) }, faults: reports }
+}

@@ -1,0 +1,72 @@
+import server/scenarios
+import ./scenes { cut_at, fault_at, finished_cloth, loom_with_key, Mill, open_mill, with_server }
+
+with scenarios
+
+// R1 gets two holes that share a meter, and a fault that runs for 4.1 m.
+fn faulty_roll(mill: Mill) {
+  finished_cloth(mill, "C1", "R1")
+  for fault in [
+    fault_at("missing_end", 50_000, 4_100),
+    fault_at("hole", 9_900, 30),
+    fault_at("hole", 10_100, 30),
+  ] {
+    expect mill.inspector.post("/rolls/R1/faults", fault).status() == 201
+  }
+}
+
+test "a roll is graded by its points per 100 m, whichever way it's wound" {
+  with_server(() => {
+    mill = open_mill()
+    faulty_roll(mill)
+    report = mill.manager.get("/reports/rolls/R1")
+    expect [0, 1, 2].map(i => report.int_at("faults.{i}.points")) == [4, 0, 18]
+    expect report.int_at("points") == 22 and report.int_at("points_per_100m") == 28
+    expect report.text_at("grade") == "second" and report.text_at("loom") == "L1"
+
+    _ = mill.inspector.put("/rolls/R1/winding", `{"winding":"backward"}`)
+    reversed = mill.manager.get("/reports/rolls/R1")
+    expect [0, 1, 2].map(i => reversed.int_at("faults.{i}.points")) == [18, 0, 4]
+    expect reversed.text_at("grade") == "second"
+  })
+}
+
+test "each part of a cut roll answers for the faults that are on it" {
+  with_server(() => {
+    mill = open_mill()
+    faulty_roll(mill)
+    _ = mill.inspector.post("/rolls/R1/cut", cut_at(10_000, "A", "rest"))
+    _ = mill.inspector.post("/rolls/rest/cut", cut_at(44_000, "B", "C"))
+    finished_cloth(Mill { ..mill, loom: loom_with_key(mill.manager, "L2") }, "C2", "D")
+
+    grades = mill.manager.get("/reports/rolls")
+    expect [0, 1, 2, 3].map(i => grades.int_at("items.{i}.points")) == [4, 20, 2, 0]
+    expect [0, 1, 2, 3].map(i => grades.text_at("items.{i}.grade"))
+      == ["second", "reject", "first", "first"]
+    expect grades.int_at("items.size") == 4
+    expect mill.manager.get("/reports/rolls?loom=L1").int_at("items.size") == 3
+  })
+}
+
+test "a new standard regrades the rolls, and one that makes no sense is refused" {
+  with_server(() => {
+    mill = open_mill()
+    faulty_roll(mill)
+    usual = mill.inspector.get("/standard").body
+    lenient = usual.replace(`"cap_per_meter":4`, `"cap_per_meter":2`)
+    expect mill.inspector.put("/standard", lenient).status() == 403
+    expect mill.manager.put("/standard", lenient).status() == 200
+    expect mill.manager.get("/reports/rolls/R1").int_at("points") == 12
+    expect mill.manager.get("/reports/rolls/R1").text_at("grade") == "first"
+
+    for (good, bad) in [
+      (`"cap_per_meter":4`, `"cap_per_meter":0`),
+      (`"points":1`, `"points":1.5`),
+      (`"points":1`, `"points":-1`),
+      (`"first":20`, `"first":41`),
+      (`"hole"`, `"Hole"`),
+    ] {
+      expect mill.manager.put("/standard", usual.replace(good, bad)).status() == 400
+    }
+  })
+}
