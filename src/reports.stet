@@ -4,6 +4,8 @@ import format { Flat }
 import json { Json }
 import server/http { Request, Staff }
 import server/verbs { Verbs }
+import ./causes { LoomLog }
+import ./cloths { EventView }
 import ./faults { FaultView }
 import ./geometry { Span }
 import ./grading { Grade }
@@ -76,7 +78,8 @@ fn list_grades(_: Staff<Text>, request: Request, wanted: WantedRolls) -> Page<Ro
   })
 }
 
-data FaultReport is Json { fault: Flat<FaultView>, points: Int }
+data EventCause is Json { event: Flat<EventView>, distance_mm: Int }
+data FaultReport is Json { fault: Flat<FaultView>, points: Int, likely_events: List<EventCause> }
 data RollReport is Json { grade: Flat<RollGrade>, faults: List<FaultReport> }
 
 fn show_roll_report(_: Staff<Text>, request: Request, id: Label) -> RollReport {
@@ -87,11 +90,19 @@ fn roll_report(state: State, id: Str, roll: Roll) -> RollReport {
   standard = state.standard()
   shrinkage = state.shrinkage_of(roll)
   scored = score(state, roll.cloth, roll.piece.span, standard.penalties)
+  log = LoomLog(state, roll.cloth)
   var reports = scored.map(it => {
     shown = faults.view(it.id, it.fault, roll.piece, shrinkage) else panic("it was scored here")
-    FaultReport { fault: Flat { value: shown }, points: it.points }
+    likely_events = log.causes(shown.woven_from_mm, standard.event_reach_mm).map(cause => {
+      EventCause {
+        event: Flat(cloths.event_view(cause.id, cause.event)),
+        distance_mm: cause.distance_mm,
+      }
+    })
+
+    FaultReport { fault: Flat(shown), points: it.points, likely_events }
   })
 
   reports.sort_by_int(it => it.fault.value.at_mm)
-  RollReport { grade: Flat { value: graded(state, id, roll, scored, standard) }, faults: reports }
+  RollReport { grade: Flat(graded(state, id, roll, scored, standard)), faults: reports }
 }

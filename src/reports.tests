@@ -70,3 +70,29 @@ test "a new standard regrades the rolls, and one that makes no sense is refused"
     }
   })
 }
+
+test "a fault on a shrunk, reversed and cut roll is traced to the events where it was woven" {
+  with_server(() => {
+    mill = open_mill()
+    finished_cloth(mill, "C1", "R1")
+    finished_cloth(mill, "C2", "R2")
+    _ = mill.loom.post("/cloths/C1/events", `{"kind":"stop","at_mm":9900}`)
+    _ = mill.loom.post("/cloths/C1/events", `{"kind":"stop","at_mm":10030,"note":"weft break"}`)
+    _ = mill.loom.post("/cloths/C1/events", `{"kind":"yarn_change","at_mm":9990}`)
+    _ = mill.loom.post("/cloths/C2/events", `{"kind":"stop","at_mm":50000}`)
+    _ = mill.inspector.put("/rolls/R1/winding", `{"winding":"backward"}`)
+    _ = mill.inspector.post("/rolls/R1/cut", cut_at(30_000, "A", "B"))
+
+    // These begin 10 m and 50 m into the weaving.
+    _ = mill.inspector.post("/rolls/B/faults", fault_at("bar", 41_700, 300))
+    _ = mill.inspector.post("/rolls/B/faults", fault_at("slub", 9_999, 1))
+
+    report = mill.manager.get("/reports/rolls/B")
+    expect report.int_at("faults.0.woven_from_mm") == 50_000
+    expect report.int_at("faults.0.likely_events.size") == 0
+    expect report.int_at("faults.1.likely_events.size") == 2
+    expect report.text_at("faults.1.likely_events.0.kind") == "yarn_change"
+    expect report.text_at("faults.1.likely_events.1.note") == "weft break"
+    expect report.int_at("faults.1.likely_events.1.distance_mm") == 30
+  })
+}

@@ -5,8 +5,10 @@ import server/verbs { Verbs }
 import ./grading { GradeLimits }
 import ./scoring { PenaltyTable }
 import ./state { database }
+import ./units { Position }
 
-pub data Standard { penalties: PenaltyTable, grade_limits: GradeLimits }
+// An event is a likely cause of a fault that begins within `event_reach_mm` of it, as woven.
+pub data Standard { penalties: PenaltyTable, grade_limits: GradeLimits, event_reach_mm: Position }
 pub Standard is Json
 
 // What a mill has until a manager sets its own.
@@ -14,6 +16,7 @@ pub fn initial() -> Standard {
   Standard {
     penalties: scoring.four_point_system(),
     grade_limits: GradeLimits { first: 20, second: 40 },
+    event_reach_mm: 200,
   }
 }
 

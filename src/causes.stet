@@ -1,0 +1,62 @@
+// Which of the loom's events are the likely causes of a fault.
+import ./state { Event, EventKind, State }
+import ./units { Position }
+
+// A cloth's events of one kind, in the order that they were woven.
+data Track { ids: List<Text>, events: List<Event>, places: List<Position> }
+
+pub type LoomLog { tracks: List<Track> }
+
+pub fn LoomLog.new(state: State, cloth: Str) -> LoomLog {
+  in_order = state.events.all_by(it => it.place).under(cloth).to_list()
+  tracks = EventKind.all.map(kind => {
+    rows = in_order.filter(row => row.1.kind == kind)
+    Track {
+      ids: rows.map(row => row.0.1),
+      events: rows.map(row => row.1),
+      places: rows.map(row => row.1.at_mm),
+    }
+  })
+
+  LoomLog { tracks }
+}
+
+pub data Cause { id: Text, event: Event, distance_mm: Int }
+
+// Returns the nearest event of each kind that's within reach of where a fault begins, nearest
+// first. A loom is often stopped to change its yarn, and then the stop shouldn't hide the change.
+pub fn LoomLog.causes(self, woven_at: Position, reach_mm: Position) -> List<Cause> {
+  found = @tracks.filter_map(track => {
+    index = try nearest(track.places, woven_at, reach_mm)
+    distance_mm = (track.places[index] - woven_at).abs()
+    Cause { id: track.ids[index], event: track.events[index], distance_mm }
+  })
+
+  found.sorted_by(cause => cause.distance_mm)
+}
+
+// A tie goes to the earlier place, since a cause comes before its effect.
+fn nearest(places: [Position], at: Position, reach: Position) -> Size? {
+  claim if result is some(index) { index < places.size and (places[index] - at).abs() <= reach }
+  claim if places.is_sorted() {
+    every place in places {
+      match result {
+        some(index) => (places[index] - at).abs() <= (place - at).abs()
+        none => (place - at).abs() > reach
+      }
+    }
+  }
+
+  after = places.partition_point(place => place < at)
+  is_earlier = after > 0 and (after == places.size or at - places[after - 1] <= places[after] - at)
+  index = if is_earlier { after - 1 } else { after }
+  if index < places.size and (places[index] - at).abs() <= reach { index } else { none }
+}
+
+test "the nearest place within reach is chosen" {
+  places: List<Position> = [100, 120, 500]
+  expect nearest(places, 110, 50) == 0 and nearest(places, 111, 50) == 1
+  expect nearest(places, 50, 50) == 0 and nearest(places, 550, 50) == 2
+  expect [49, 300, 551].all(at => nearest(places, at, 50) is none)
+  expect nearest([], 0, 50) is none
+}
