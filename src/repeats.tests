@@ -1,0 +1,71 @@
+const usual = RepeatRule { min_occurrences: 4, tolerance_percent: 3 }
+
+fn seen(kind: FaultKind, places: [Position]) -> List<Sighting> {
+  places.map(at => Sighting { id: "{kind} {at}", kind, at })
+}
+
+// Each repeat's circumference and places.
+fn found(
+  sightings: [Sighting],
+  sizes: [Length],
+  rule: RepeatRule = usual,
+) -> List<(Int, List<Int>)> {
+  rollers = sizes.map(size => Roller { name: "r{size}", circumference_mm: size })
+  find(sightings, rollers, rule).map(repeat => {
+    (Int(repeat.roller.circumference_mm), repeat.sightings.map(it => Int(it.at)))
+  })
+}
+
+test "it takes several occurrences, each within the tolerance of a turn" {
+  expect found(seen("oil", [1_500, 0, 515, 1_000]), [500]) == [(500, [0, 515, 1_000, 1_500])]
+  expect found(seen("oil", [0, 500, 1_000]), [500]).is_empty()
+  expect found(seen("oil", [0, 516, 1_016, 1_516]), [500]).is_empty()
+  expect found(seen("oil", [0, 484, 984, 1_484]), [500]).is_empty()
+  expect found(seen("oil", [0, 500, 1_500, 2_000]), [500]).is_empty()
+  expect found(seen("oil", [0, 500, 1_000, 1_500]), [700]).is_empty()
+  expect found([], [500]).is_empty()
+}
+
+test "neither faults of different kinds nor copies of one fault make a repeat" {
+  expect found(seen("oil", [0, 1_000]) + seen("hole", [500, 1_500]), [500]).is_empty()
+  expect found(seen("oil", [7, 7, 7, 7]), [1, 500]).is_empty()
+  expect found(seen("oil", [0, 0, 500, 500]), [500]).is_empty()
+}
+
+test "stray faults neither break a run nor join it" {
+  expect found(seen("oil", [0, 200, 486, 510, 1_020, 1_520, 1_530]), [500])
+    == [(500, [0, 510, 1_020, 1_520])]
+}
+
+test "two marks on one roller are two repeats" {
+  expect found(seen("oil", [0, 100, 500, 600, 1_000, 1_100, 1_500, 1_600]), [500])
+    == [(500, [0, 500, 1_000, 1_500]), (500, [100, 600, 1_100, 1_600])]
+}
+
+test "a roller of twice the size isn't blamed, but one of nearly the same size is" {
+  marks = seen("oil", [0, 300, 600, 900, 1_200, 1_500, 1_800, 2_400])
+  expect found(marks, [600, 305, 300]).map(it => it.0) == [300, 305]
+  expect found(marks, [600]).map(it => it.0) == [600]
+}
+
+type Slot = Int where 0 <= it < 40
+
+// The longest run from `at` on, for a roller of 50 mm and a tolerance of 10%.
+fn longest_from(at: Int, places: Set<Int>) -> Int {
+  1
+    + (List
+        .filled_by(11, i => at + 45 + i)
+        .filter(it => places.has(it))
+        .map(it => longest_from(it, places))
+        .max()
+      else 0)
+}
+
+test "the longest run is always reported, if it's long enough" (slots: List<Slot>) {
+  places: List<Position> = slots.map(slot => slot / 8 * 50 + slot % 8 * 2)
+  all = Set.of(places.map(at => Int(at)))
+  longest = all.map(at => longest_from(at, all)).max() else 0
+  rule = RepeatRule { min_occurrences: 3, tolerance_percent: 10 }
+  reported = found(seen("oil", places), [50], rule).map(it => it.1.size).max() else 0
+  expect reported == if longest >= 3 { longest } else { 0 }
+}
