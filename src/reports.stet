@@ -4,12 +4,13 @@ import format { Flat }
 import json { Json }
 import server/http { Request, Staff }
 import server/verbs { Verbs }
-import ./causes { LoomLog }
+import ./causes { Cause, LoomLog }
 import ./cloths { EventView }
 import ./faults { FaultView }
 import ./geometry { Span }
 import ./grading { Grade }
 import ./paging { Page, PageSize }
+import ./repeats { Repeat, RepeatRule, Sighting }
 import ./scoring { Flaw, PenaltyTable }
 import ./standard { Standard }
 import ./state { database, Fault, Roll, State }
@@ -79,8 +80,30 @@ fn list_grades(_: Staff<Text>, request: Request, wanted: WantedRolls) -> Page<Ro
 }
 
 data EventCause is Json { event: Flat<EventView>, distance_mm: Int }
-data FaultReport is Json { fault: Flat<FaultView>, points: Int, likely_events: List<EventCause> }
-data RollReport is Json { grade: Flat<RollGrade>, faults: List<FaultReport> }
+
+data FaultReport is Json {
+  fault: Flat<FaultView>,
+  points: Int,
+  likely_events: List<EventCause>,
+  likely_rollers: List<Text>,
+}
+
+// This is about the whole cloth, so it may count faults that are on other rolls.
+data RepeatView is Json {
+  roller: Text,
+  circumference_mm: Int,
+  kind: Text,
+  occurrences: Int,
+  spacing_mm: Int,
+  woven_from_mm: Int,
+  woven_to_mm: Int,
+}
+
+data RollReport is Json {
+  grade: Flat<RollGrade>,
+  faults: List<FaultReport>,
+  repeats: List<RepeatView>,
+}
 
 fn show_roll_report(_: Staff<Text>, request: Request, id: Label) -> RollReport {
   database.read(request, state => roll_report(state, id, error.found(state.rolls.get(id))))
@@ -88,21 +111,65 @@ fn show_roll_report(_: Staff<Text>, request: Request, id: Label) -> RollReport {
 
 fn roll_report(state: State, id: Str, roll: Roll) -> RollReport {
   standard = state.standard()
-  shrinkage = state.shrinkage_of(roll)
   scored = score(state, roll.cloth, roll.piece.span, standard.penalties)
-  log = LoomLog(state, roll.cloth)
-  var reports = scored.map(it => {
-    shown = faults.view(it.id, it.fault, roll.piece, shrinkage) else panic("it was scored here")
-    likely_events = log.causes(shown.woven_from_mm, standard.event_reach_mm).map(cause => {
-      EventCause {
-        event: Flat(cloths.event_view(cause.id, cause.event)),
-        distance_mm: cause.distance_mm,
-      }
-    })
+  on_this_roll = Set.of(scored.map(it => it.id))
+  found = repeats_in_cloth(state, roll, standard.repeats)
+    .filter(repeat => repeat.sightings.any(it => on_this_roll.has(it.id)))
 
-    FaultReport { fault: Flat(shown), points: it.points, likely_events }
+  var rollers_by_fault = Map<Text, List<Text>>()
+  for repeat in found {
+    for sighting in repeat.sightings {
+      rollers_by_fault.get_or_insert(sighting.id, []).push(repeat.roller.name)
+    }
+  }
+
+  shrinkage = state.shrinkage_of(roll)
+  log = LoomLog(state, roll.cloth)
+  reports = scored.map(it => {
+    shown = faults.view(it.id, it.fault, roll.piece, shrinkage) else panic("it was scored here")
+    events = log.causes(shown.woven_from_mm, standard.event_reach_mm)
+    FaultReport {
+      fault: Flat(shown),
+      points: it.points,
+      likely_events: events.map(cause => cause_view(cause)),
+      likely_rollers: rollers_by_fault.get(it.id) else [],
+    }
   })
 
-  reports.sort_by_int(it => it.fault.value.at_mm)
-  RollReport { grade: Flat(graded(state, id, roll, scored, standard)), faults: reports }
+  RollReport {
+    grade: Flat(graded(state, id, roll, scored, standard)),
+    faults: reports.sorted_by(it => it.fault.value.at_mm),
+    repeats: found.map(repeat => repeat_view(repeat)),
+  }
+}
+
+// This searches the whole cloth that the roll came from, so that a cut can't hide a repeat.
+fn repeats_in_cloth(state: State, roll: Roll, rule: RepeatRule) -> List<Repeat> {
+  shrinkage = state.shrinkage_of(roll)
+  sightings = state.faults.all().under(roll.cloth).map(row => {
+    fault = row.value()
+    Sighting { id: row.key().1, kind: fault.kind, at: shrinkage.as_woven(fault.span.start) }
+  })
+
+  loom = state.looms.get(state.loom_of(roll)) else panic("a loom is never removed")
+  repeats.find(sightings, loom.rollers, rule)
+}
+
+fn cause_view(cause: Cause) -> EventCause {
+  event = cloths.event_view(cause.id, cause.event)
+  EventCause { event: Flat(event), distance_mm: cause.distance_mm }
+}
+
+fn repeat_view(repeat: Repeat) -> RepeatView {
+  occurrences = repeat.sightings.size
+  (first, last) = (repeat.sightings[0], repeat.sightings[occurrences - 1])
+  RepeatView {
+    roller: repeat.roller.name,
+    circumference_mm: repeat.roller.circumference_mm,
+    kind: first.kind,
+    occurrences,
+    spacing_mm: (last.at - first.at) / (occurrences - 1),
+    woven_from_mm: first.at,
+    woven_to_mm: last.at,
+  }
 }

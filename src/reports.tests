@@ -96,3 +96,36 @@ test "a fault on a shrunk, reversed and cut roll is traced to the events where i
     expect report.int_at("faults.1.likely_events.1.distance_mm") == 30
   })
 }
+
+test "a roller's marks are recognized through shrinkage, and across rolls that are wound apart" {
+  with_server(() => {
+    mill = open_mill()
+    finished_cloth(mill, "C1", "R1")
+    _ = mill.inspector.post("/rolls/R1/cut", cut_at(1_000, "A", "rest"))
+    _ = mill.inspector.post("/rolls/rest/cut", cut_at(2_000, "B", "C"))
+    _ = mill.inspector.put("/rolls/B/winding", `{"winding":"backward"}`)
+
+    // A turn of 500 mm has shrunk to 400 mm, so the slubs on C are too far apart to match.
+    for at in [0, 500, 1_000, 1_500] {
+      _ = mill.inspector.post("/rolls/C/faults", fault_at("slub", at, 5))
+    }
+
+    for (roll, at) in [("A", 400), ("A", 800), ("B", 1_795)] {
+      _ = mill.inspector.post("/rolls/{roll}/faults", fault_at("oil", at, 5))
+    }
+
+    expect mill.manager.get("/reports/rolls/A").int_at("repeats.size") == 0
+
+    _ = mill.inspector.post("/rolls/B/faults", fault_at("oil", 1_395, 5))
+    report = mill.manager.get("/reports/rolls/A")
+    expect report.json_at("faults.1.likely_rollers") == `["take-up"]`
+    expect ["occurrences", "spacing_mm", "woven_from_mm", "woven_to_mm"].map(
+      field => report.int_at("repeats.0.{field}")
+    ) == [4, 500, 500, 2_000]
+    expect mill.manager.get("/reports/rolls/B").json_at("repeats") == report.json_at("repeats")
+    expect mill.manager.get("/reports/rolls/C").int_at("repeats.size") == 0
+
+    two = mill.manager.get("/standard").body.replace(`"min_occurrences":4`, `"min_occurrences":2`)
+    expect mill.manager.put("/standard", two).status() == 400
+  })
+}

@@ -3,12 +3,19 @@ import json { Json }
 import server/http { Request, Response, SignedIn, Staff }
 import server/verbs { Verbs }
 import ./grading { GradeLimits }
+import ./repeats { RepeatRule }
 import ./scoring { PenaltyTable }
 import ./state { database }
 import ./units { Position }
 
 // An event is a likely cause of a fault that begins within `event_reach_mm` of it, as woven.
-pub data Standard { penalties: PenaltyTable, grade_limits: GradeLimits, event_reach_mm: Position }
+pub data Standard {
+  penalties: PenaltyTable,
+  grade_limits: GradeLimits,
+  event_reach_mm: Position,
+  repeats: RepeatRule,
+}
+
 pub Standard is Json
 
 // What a mill has until a manager sets its own.
@@ -17,6 +24,7 @@ pub fn initial() -> Standard {
     penalties: scoring.four_point_system(),
     grade_limits: GradeLimits { first: 20, second: 40 },
     event_reach_mm: 200,
+    repeats: RepeatRule { min_occurrences: 4, tolerance_percent: 3 },
   }
 }
 
