@@ -19,6 +19,7 @@ import ./units { Label }
 pub fn add_routes(edit router: http.Router<Text>) {
   router.read("GET /reports/rolls", list_grades)
   router.read("GET /reports/rolls/:id", show_roll_report)
+  router.read("GET /reports/looms", list_loom_totals)
 }
 
 // A fault, with the points that it's charged on one stretch of cloth.
@@ -172,4 +173,56 @@ fn repeat_view(repeat: Repeat) -> RepeatView {
     woven_from_mm: first.at,
     woven_to_mm: last.at,
   }
+}
+
+// `from` and `before` select cloths by when the loom started them.
+data WantedTotals is http.Query {
+  from: Moment? = none,
+  before: Moment? = none,
+  cursor: Text = "",
+  limit: PageSize = 50,
+}
+
+data LoomTotal {
+  loom: Text,
+  cloths: Int = 0,
+  finished_mm: Int = 0,
+  faults: Int = 0,
+  points: Int = 0,
+  points_per_100m: Int? = none,
+}
+
+LoomTotal is Json { writes_null = true }
+
+fn list_loom_totals(_: Staff<Text>, request: Request, wanted: WantedTotals) -> Page<LoomTotal> {
+  database.read(request, state => {
+    table = state.standard().penalties
+    page = state.looms.all()
+      .page(wanted.cursor, wanted.limit, (loom, _) => { loom_total(state, loom, wanted, table) })
+
+    Page { items: page.items, next: page.next }
+  })
+}
+
+// Each cloth is scored whole, so a loom isn't charged twice for a fault that was cut in two.
+fn loom_total(state: State, loom: Str, wanted: WantedTotals, table: PenaltyTable) -> LoomTotal {
+  var period = state.cloths.all_by(it => it.started).under(loom)
+  if wanted.from is some(time) { period = period.from((loom, time)) }
+  if wanted.before is some(time) { period = period.before((loom, time)) }
+
+  var total = LoomTotal { loom }
+  for row in take period {
+    shrinkage = row.value().shrinkage() else continue
+    scored = score(state, row.key(), Span { start: 0, end: shrinkage.finished_mm }, table)
+    total.cloths += 1
+    total.finished_mm += shrinkage.finished_mm
+    total.faults += scored.size
+    total.points += scored.sum(it => it.points)
+  }
+
+  if total.cloths > 0 {
+    total.points_per_100m = grading.points_per_100m(total.points, total.finished_mm)
+  }
+
+  total
 }

@@ -23,6 +23,12 @@ pub data Loom { rollers: Rollers }
 pub type Stage = weaving | woven(Length) | finished(Shrinkage)
 pub data Cloth { loom: Text, started_at: Moment, stage: Stage }
 
+pub data ClothIndexes { started: store.Index<(Text, Moment)> }
+
+pub ClothIndexes is store.Indexes<Text, Cloth> {
+  fn add_keys(edit self, _id: Text, cloth: Cloth) { @started.add((cloth.loom, cloth.started_at)) }
+}
+
 pub fn Cloth.woven_mm(self) -> Length? {
   match @stage {
     :weaving => none
@@ -65,7 +71,7 @@ pub type State {
   // It has one row at most. As a plain field, it would be copied by every change.
   standards: store.Table<Text, Standard> = store.Table(),
   pub looms: store.Table<Text, Loom> = store.Table(),
-  pub cloths: store.Table<Text, Cloth> = store.Table(),
+  pub cloths: store.Table<Text, Cloth, store.InMemory, ClothIndexes> = store.Table(),
   pub rolls: store.Table<Text, Roll, store.InMemory, RollIndexes> = store.Table(),
 
   // by cloth and id
