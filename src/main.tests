@@ -1,0 +1,120 @@
+// Tests of the server as a whole. The first two find every route by themselves, including new ones.
+import json
+import tasks
+import server/access_test { Customer }
+import server/request_search
+import server/scenarios { Reply, TestClient, kill, start }
+import ./scenes {
+  cut_at, fault_at, finished_cloth, hired, logged_in, loom_with_key, Mill, open_mill, with_server,
+}
+
+with scenarios
+
+// The mill's people share everything, so a "customer" is just one shift, with its own loom.
+fn set_up_shift(name: Str) -> Customer {
+  admin = logged_in("admin")
+  manager = hired(admin, "{name}-manager", "manager")
+  inspector = hired(manager, "{name}-inspector", "inspector")
+  loom = loom_with_key(manager, "{name}-loom")
+  finished_cloth(Mill { manager, inspector, loom }, "{name}-cloth", "{name}-roll")
+  _ = loom.post("/cloths/{name}-cloth/events", `{"kind":"stop","at_mm":10}`)
+  _ = inspector.post("/rolls/{name}-roll/faults", fault_at("slub", 5, 10))
+  _ = inspector.post("/rolls/{name}-roll/cut", cut_at(10, "{name}-head", "{name}-tail"))
+  _ = inspector.put("/rolls/{name}-tail/winding", `{"winding":"backward"}`)
+  _ = manager.put("/standard", manager.get("/standard").body)
+
+  finished_cloth(Mill { manager, inspector, loom }, "{name}-redone", "{name}-undone")
+  _ = inspector.delete("/cloths/{name}-redone/finishing")
+
+  deputy = hired(admin, "{name}-deputy", "admin")
+  passwords =
+    json.object().put("old_password", "{name}-deputy password").put("new_password", "warp and weft")
+  renewed = deputy.with_login(deputy.put("/password", passwords.finish()))
+
+  leaver = hired(manager, "{name}-leaver", "inspector")
+  people = manager.get("/people")
+  leaver_id = people.text_at("items.{people.int_at("items.size") - 1}.id")
+  expect manager.delete("/people/{leaver_id}").status() == 204
+  Customer {
+    people: [renewed, manager, inspector, loom],
+    refused: [
+      (inspector, "/reports/*"),
+      (inspector, "/people/*"),
+      (inspector, "POST PUT DELETE /looms/*"),
+      (inspector, "PUT /standard"),
+      (inspector, "POST DELETE /cloths/:id/events/*"),
+      (loom, "GET /* except /healthz"),
+      (loom, "/rolls/*"),
+      (loom, "/people/*"),
+      (loom, "/looms/*"),
+      (loom, "/standard"),
+      (loom, "/cloths/:id/finishing"),
+      (loom, "DELETE /cloths/*"),
+      (leaver, "/* except /login /healthz"),
+    ],
+  }
+}
+
+test "each route refuses strangers, and the roles that it isn't for" {
+  set_time_limit(5m)
+  access_test.run(with_server, set_up_shift, [:shared("/*")])
+}
+
+test "no sequence of requests breaks a rule or causes a panic" (seed: request_search.Seed) {
+  set_time_limit(5m)
+  request_search.run(with_server, seed, set_up_shift)
+}
+
+test "a report is the same after a crash" {
+  with_server(() => {
+    mill = open_mill()
+    finished_cloth(mill, "C1", "R1")
+    _ = mill.loom.post("/cloths/C1/events", `{"kind":"stop","at_mm":500}`)
+    for at in [0, 400, 800, 1_200] {
+      _ = mill.inspector.post("/rolls/R1/faults", fault_at("oil", at, 90))
+    }
+
+    _ = mill.inspector.put("/rolls/R1/winding", `{"winding":"backward"}`)
+    stricter = mill.manager.get("/standard").body.replace(`"first":20`, `"first":1`)
+    _ = mill.manager.put("/standard", stricter)
+    report = mill.manager.get("/reports/rolls/R1")
+    expect report.text_at("grade") == "second" and report.int_at("repeats.size") == 1
+
+    kill()
+    start([])
+    expect mill.manager.get("/reports/rolls/R1").body == report.body
+  })
+}
+
+// Two faults and a cut, each with an idempotency key of its own.
+fn inspect(inspector: TestClient, step: Int) -> Reply {
+  client = inspector.with_header("idempotency-key", "key-{step}")
+  if step == 1 {
+    return client.post("/rolls/R1/cut", cut_at(40_000, "A", "B"))
+  }
+
+  client.post("/rolls/R1/faults", fault_at("slub", step * 30_000, 1))
+}
+
+// This runs many times, with a crash, a power loss, a full disk or a failed sync at each point.
+test "whatever fails, what's acknowledged is kept, and a retry doesn't do it twice" {
+  set_time_limit(5m)
+  with_server(() => {
+    mill = open_mill()
+    finished_cloth(mill, "C1", "R1")
+    replies = simulate(() => tasks.map_index(3, step => inspect(mill.inspector, step)))
+
+    saved = mill.inspector.get("/rolls/R1/faults")
+    for reply in [replies[0], replies[2]] {
+      if reply.end is :status(201) { expect saved.contains(reply.text_at("id")) }
+    }
+
+    roll_count = mill.inspector.get("/cloths/C1/rolls").int_at("items.size")
+    if replies[1].end is :status(201) { expect roll_count == 2 }
+
+    expect tasks.map_index(3, step => inspect(mill.inspector, step).status()) == [201, 201, 201]
+    for roll in ["A", "B"] {
+      expect mill.inspector.get("/rolls/{roll}/faults").int_at("items.size") == 1
+    }
+  })
+}
