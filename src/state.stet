@@ -104,32 +104,48 @@ pub State is saved_state.Stored {
 
     only_managers = looms.all_changes(before.looms, (_, _, _) => is_manager)
       and standards.all_changes(before.standards, (_, _, _) => is_manager)
-    tx.guard_rule("only a manager changes a loom or the standard", only_managers)
+    kept_only_managers =
+      tx.keeps_rule("only a manager changes a loom or the standard", only_managers)
+    proved require kept_only_managers
 
     same_loom =
-      cloths.all_changes(before.cloths, (_, was, now) => { was is none or now?.loom == was?.loom })
+      cloths.all_changes(before.cloths, (_, was, now) => was is none or now?.loom == was?.loom)
 
-    tx.guard_rule("a cloth stays with the loom that wove it", same_loom)
+    kept_same_loom = tx.keeps_rule("a cloth stays with the loom that wove it", same_loom)
+    proved require kept_same_loom
 
     same_stretch = rolls.all_changes(before.rolls, (_, was, now) => match (was, now) {
       (some(a), some(b)) => a.cloth == b.cloth and a.piece.span == b.piece.span
       else => true
     })
 
-    tx.guard_rule("a roll's label always means the same stretch of cloth", same_stretch)
+    kept_same_stretch =
+      tx.keeps_rule("a roll's label always means the same stretch of cloth", same_stretch)
+    proved require kept_same_stretch
 
-    // A fault's woven place comes from its span and its cloth's two lengths, so all three are
-    // fixed.
+    events_stay = events.all_changes(before.events, (_, was, _) => was is none or is_manager)
+    kept_events_stay = tx.keeps_rule("only a manager strikes out an event", events_stay)
+    proved require kept_events_stay
+
+    // A fault's woven place comes from its span and its finished cloth's two lengths. The last
+    // three rules pin those down.
     faults_fixed = faults.all_changes(before.faults, (_, was, now) => was is none or now is none)
-    tx.guard_rule("a fault is never edited", faults_fixed)
+    kept_faults_fixed = tx.keeps_rule("a fault is never edited", faults_fixed)
+    proved require kept_faults_fixed
 
     scale_fixed = cloths.all_changes(before.cloths, (id, was, now) => {
-      was?.stage == now?.stage or faults.count_under(id) == 0
+      was?.shrinkage() is none or was?.stage == now?.stage or faults.count_under(id) == 0
     })
 
-    tx.guard_rule("a cloth that has faults keeps its lengths", scale_fixed)
+    kept_scale_fixed =
+      tx.keeps_rule("a finished cloth that has faults keeps its lengths", scale_fixed)
+    proved require kept_scale_fixed
 
-    events_kept = events.all_changes(before.events, (_, was, _) => was is none or is_manager)
-    tx.guard_rule("only a manager strikes out an event", events_kept)
+    on_the_cloth = faults.all_changes(before.faults, ((cloth, _), _, now) => {
+      fault = now else return true
+      cloths.get(cloth)?.shrinkage() is some(lengths) and fault.span.end <= lengths.finished_mm
+    })
+
+    tx.guard_rule("a fault lies within a finished cloth", on_the_cloth)
   }
 }

@@ -62,10 +62,23 @@ fn remeasure(edit state: State) {
   _ = state.cloths.update("C1", cloth => { cloth.stage = :finished(shrinkage) })
 }
 
-test "a cloth that has faults keeps its lengths" {
+test "a finished cloth that has faults keeps its lengths" {
   expect not is_allowed(:admin, remeasure)
   expect is_allowed(:admin, state => {
     state.faults.remove(("C1", "f1"))
     remeasure(edit state)
   })
+}
+
+fn may_add_fault(cloth: Str, end: Length) -> Bool {
+  fault = Fault { kind: "slub", span: Span { start: 0, end }, note: "", inspector: "ivo" }
+  is_allowed(:inspector, state => {
+    state.cloths.put("C2", Cloth { loom: "L1", started_at: Moment.epoch(), stage: :woven(100) })
+    state.faults.insert((cloth, "f2"), fault)
+  })
+}
+
+test "a fault lies within a finished cloth" {
+  expect may_add_fault("C1", 80)
+  expect not may_add_fault("C1", 81) and not may_add_fault("C2", 1) and not may_add_fault("C3", 1)
 }
