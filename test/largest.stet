@@ -1,0 +1,128 @@
+// Fills one cloth to every quota on the built server, with its faults laid out to make the reports
+// as slow and as large as they can be. Then it kills the server, and asks for those reports.
+import exec
+import json
+import settings
+import tasks
+import web
+
+const cloth_mm = 10_000_000
+const password = "a long password"
+
+// Starts the server, and waits until it says that it's ready.
+fn start() -> exec.Child {
+  program = settings.program("PROGRAM") else panic("PROGRAM isn't set")
+  options = exec.Start {
+    output: :pipe,
+    env: [
+      exec.Variable { name: "ADMIN_NAME", value: "admin" },
+      exec.Variable { name: "ADMIN_PASSWORD", value: password },
+    ],
+    overrides: exec.any_environment(),
+  }
+
+  :started(server) = exec.start(program, options) else panic("the server didn't start")
+  if Exec.stream(server, :output)?.next() is none { panic("the server didn't start") }
+  server
+}
+
+fn with_json(method: Str, body: Str) -> web.Request {
+  web.Request { method, body: :bytes("application/json", body) }
+}
+
+fn send(client: web.Client, method: Str, path: Url, body: Str) -> json.Doc {
+  json.parse(client.request(path, with_json(method, body)).body)
+}
+
+fn expect_over_quota(client: web.Client, path: Url, body: Str) {
+  :response(reply) = client.send(path, with_json("POST", body)) else panic("there was no reply")
+  if reply.status != 409 or not reply.body.contains("too_many_") { panic("a quota was ignored") }
+}
+
+fn fault(at_mm: Int, length_mm: Int) -> Text {
+  place = json.object().put("at_mm", at_mm).put("length_mm", length_mm)
+  place.put("kind", "k".repeat(64)).put("note", "n".repeat(500)).finish()
+}
+
+fn event(i: Int) -> Text {
+  kind = if i % 2 == 0 { "stop" } else { "yarn_change" }
+  json.object().put("kind", kind).put("at_mm", i * 20).put("note", "n".repeat(500)).finish()
+}
+
+// Takes the next meter off the rest of the cloth.
+fn cut(i: Int) -> Text {
+  json.object().put("at_mm", 1_000).put("head", "meter-{i}").put("tail", "rest-{i + 1}").finish()
+}
+
+fn fill_cloth(admin: web.Client, loom: web.Client) {
+  _ = send(loom, "POST", "/cloths", `{"id":"C"}`)
+  _ = tasks.map_index(20, lane => {
+    for i in lane..20_000 by 20 { _ = send(loom, "POST", "/cloths/C/events", event(i)) }
+  })
+
+  expect_over_quota(loom, "/cloths/C/events", event(0))
+  _ = send(loom, "PUT", "/cloths/C/woven", json.object().put("woven_mm", cloth_mm).finish())
+  finishing = json.object().put("finished_mm", cloth_mm).put("roll", "rest-0")
+  _ = send(admin, "POST", "/cloths/C/finishing", finishing.put("winding", "forward").finish())
+
+  // The quota of length is ten times this cloth, so the post that's refused is 1 mm over.
+  for _ in 0..9 {
+    _ = send(admin, "POST", "/rolls/rest-0/faults", fault(0, cloth_mm))
+  }
+
+  _ = send(admin, "POST", "/rolls/rest-0/faults", fault(0, 1))
+  expect_over_quota(admin, "/rolls/rest-0/faults", fault(0, cloth_mm))
+
+  // The rest are in four clusters, a turn apart, so each has 1,250 that it might follow.
+  _ = tasks.map_index(20, lane => {
+    for i in 10 + lane..5_000 by 20 {
+      _ = send(admin, "POST", "/rolls/rest-0/faults", fault(i % 4 * 100_000 + i / 4, 2_000))
+    }
+  })
+
+  expect_over_quota(admin, "/rolls/rest-0/faults", fault(0, 1))
+  for i in 0..999 { _ = send(admin, "POST", "/rolls/rest-{i}/cut", cut(i)) }
+  expect_over_quota(admin, "/rolls/rest-999/cut", cut(999))
+}
+
+fn timed_get(admin: web.Client, path: Url) -> json.Doc {
+  began = Clock.monotonic()
+  body = admin.request(path, web.Request { max_body: 100_000_000 }).body
+  Console.print("{Str(path)}: {body.size} bytes in {Clock.monotonic() - began}")
+  json.parse(body)
+}
+
+fn main() {
+  url = settings.url("URL") else panic("URL isn't set")
+  var server = start()
+  var admin = web.Client { site: web.site(url) }, loom = web.Client { site: web.site(url) }
+  login = json.object().put("name", "admin").put("password", password).finish()
+  admin.auth = web.bearer_from_secret(send(admin, "POST", "/login", login).at("token").text(), url)
+
+  rollers = List.filled_by(20, i => {
+    json.object().put("name", "{i}".pad_end(64, 'r')).put("circumference_mm", 100_000 + i).finish()
+  })
+
+  _ = send(admin, "PUT", "/looms/L", "\{\"rollers\":[{rollers.join(",")}]}")
+  loom.auth =
+    web.bearer_from_secret(send(admin, "POST", "/looms/L/key", "\{}").at("key").text(), url)
+  fill_cloth(admin, loom)
+
+  _ = exec.stop(server, :kill, 0s)
+  server = start()
+
+  // Every meter of the cloth is at the cap of 4 points.
+  report = timed_get(admin, "/reports/rolls/rest-0")
+  if report.at("points").int() != 40_000 { panic("the roll has the wrong points") }
+  if report.at("repeats").item(0).at("occurrences").int() != 4 { panic("the repeat was missed") }
+  total = timed_get(admin, "/reports/looms").at("items").item(0).decode<json.Tree>()
+  if total.at("faults").int() != 5_000 { panic("a fault was lost") }
+  if total.at("points").int() != 40_000 { panic("the loom has the wrong points") }
+
+  _ = timed_get(admin, "/reports/rolls?limit=200")
+  _ = timed_get(admin, "/rolls/rest-0/faults?limit=200")
+  _ = timed_get(admin, "/cloths/C/events?limit=200")
+  _ = timed_get(admin, "/cloths/C/rolls?limit=200")
+
+  if exec.stop(server, :term, 10s) is not :exited(0) { panic("the server didn't stop cleanly") }
+}
