@@ -38,6 +38,9 @@ pub fn Cloth.woven_mm(self) -> Length? {
 }
 
 pub fn Cloth.shrinkage(self) -> Shrinkage? {
+  // The rules and the routes both call this, so only this claim would notice a mistake in it.
+  claim if @stage is :finished(lengths) { result == lengths } else { result is none }
+
   if @stage is :finished(shrinkage) { shrinkage } else { none }
 }
 
