@@ -40,6 +40,7 @@ fn set_loom(manager: Staff<Text>, request: Request, id: Label, setup: LoomSetup)
 
 // A loom has one key, so this ends any that it had. Ten minutes after logging in, the manager has
 // to send their password, so that a stolen session can't make a key that outlasts it.
+// `api_keys` needs the `SignedIn` that `HasRole` holds and `Staff` lacks. 1 is a manager's rank.
 fn issue_key(manager: verbs.HasRole<Text, 1>, request: Request, id: Label) -> Response {
   password = account.password_if_sent(request)
   api_keys.create(
