@@ -21,3 +21,29 @@
 6. Only a manager changes the mill's standard or its looms, and a loom writes only about its own
    cloth.
 7. Whatever the service has acknowledged is still there after a crash.
+
+## Other rules
+- A cloth can't be finished before its loom has posted its length, or be longer than it was woven.
+  The loom may correct that length until then.
+- Events may come late and in any order, but not past the cloth's end.
+- Labels are case-sensitive, and are unique among looms, among cloths and among rolls. A kind of fault
+  is any label in lower case.
+- A cut is measured as the roll is wound then, and both parts keep that winding. The old label can't
+  be cut or rewound again, but still takes late faults and still has a report.
+- A roll is graded on the faults posted so far, so one that nobody has inspected is of the first grade.
+- A roll is charged for whatever part of a fault is on it. A loom is charged for each finished cloth
+  as if it were uncut, so its total can differ from the sum of its rolls.
+- Where faults share a cap, the one that was woven first is charged first.
+- Points per 100 m are rounded up.
+- A fault's likely events are the nearest stop and the nearest yarn change within reach of where it
+  begins as woven, on either side.
+- A repeat is faults of one kind on consecutive turns of a roller, anywhere in one cloth. A missed turn
+  ends it. The tolerance can be 1% to 10%.
+- Rollers of nearly the same size are all named. Faults that a roller under two thirds the size
+  accounts for don't count toward a larger one's repeat.
+- Nobody gives a role above their own, or removes someone whose role isn't below it. A removed
+  person's faults stay, and so do the keys that they issued.
+- Looms and cloths are never deleted.
+- A loom has up to 20 rollers. A cloth is up to 10 km long, with up to 20,000 events, 2,000 roll
+  labels, and 5,000 faults that add up to 100 km. A note is up to 500 bytes, a body 64 KiB, and a
+  band's points or the cap 1,000.

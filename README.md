@@ -2,3 +2,109 @@
 
 An HTTP service for a weaving mill. It maps the faults that inspectors find on finished rolls back
 to what happened on the loom, grades each roll, and recognizes faults that repeat with a roller.
+
+## Running it
+
+    stet build
+    ADMIN_NAME=admin ADMIN_PASSWORD='a long password' tmp/main
+
+That adds the first admin, and listens on 127.0.0.1:8080. `HOST` and `PORT` change the address,
+`HOSTS` lists the names that it answers to, and `DATA` is the folder for its data (`data`). The
+data also has to fit in memory, where 450,000 faults take about 70 MB. One server is one mill.
+
+This takes a cloth from the loom to its report:
+
+    call() { curl -sS -X "$2" "127.0.0.1:8080$3" -H "Authorization: Bearer $1" ${4:+--json "$4"}; }
+    field() { sed "s/.*\"$1\":\"\([^\"]*\)\".*/\1/"; }
+
+    me=$(curl -sS 127.0.0.1:8080/login --json '{"name":"admin","password":"a long password"}' | field token)
+    call $me PUT /looms/L1 '{"rollers":[{"name":"take-up","circumference_mm":500}]}'
+    loom=$(call $me POST /looms/L1/key | field key)
+
+    call $loom POST /cloths '{"id":"C1"}'
+    call $loom POST /cloths/C1/events '{"kind":"stop","at_mm":10000,"note":"weft break"}'
+    call $loom PUT /cloths/C1/woven '{"woven_mm":100000}'
+
+    call $me POST /cloths/C1/finishing '{"finished_mm":80000,"roll":"R1","winding":"backward"}'
+    call $me POST /rolls/R1/cut '{"at_mm":30000,"head":"R1a","tail":"R1b"}'
+    call $me POST /rolls/R1b/faults '{"kind":"bar","at_mm":41900,"length_mm":100}'
+    for at in 1000 1400 1800 2200; do call $me POST /rolls/R1b/faults '{"kind":"oil","at_mm":'$at'}'; done
+    call $me GET /reports/rolls/R1b
+
+The report gives the roll 6 points and the first grade. It traces the bar to the stop at 10 m, and
+the oil spots, which shrank to 400 mm apart, to the take-up roller.
+
+## Routes
+
+Lengths are whole millimeters. A loom measures the cloth as it's woven, and an inspector measures
+from a roll's outer end. On a roll that's wound `forward`, that end was woven first, and on one
+that's wound `backward`, last. An admin may do all that a manager may, and a manager all that an
+inspector may. A field with a `?` may be left out.
+
+| Who | Route | Body, or what it's for |
+|-|-|-|
+| Anyone | `POST /login` | `name`, `password`. Returns a bearer `token` |
+| | `GET /healthz` | |
+| A loom | `POST /cloths` | `id` |
+| | `POST /cloths/:id/events` | `kind` (`stop` or `yarn_change`), `at_mm`, `note?` |
+| | `PUT /cloths/:id/woven` | `woven_mm`, when the cloth comes off the loom |
+| An inspector | `POST /cloths/:id/finishing` | `finished_mm` of the whole cloth, its first `roll`, `winding` |
+| | `DELETE /cloths/:id/finishing` | Undoes that and any cuts, if the cloth has no faults |
+| | `POST /rolls/:id/cut` | `at_mm`, and new labels for the `head` (the outer part) and the `tail` |
+| | `PUT /rolls/:id/winding` | `winding` |
+| | `POST /rolls/:id/faults` | `kind`, `at_mm`, `length_mm?` (1), `note?`, and `winding?` if the roll may have been rewound since it was measured |
+| | `DELETE /rolls/:id/faults/:fault` | Withdraws their own. A manager can withdraw any |
+| | `GET /looms`, `/standard`, `/cloths`, `/cloths/:id`, `/cloths/:id/events`, `/cloths/:id/rolls`, `/rolls/:id`, `/rolls/:id/faults` | |
+| | `PUT /password`, `POST /logout` | The first takes `old_password` and `new_password` |
+| A manager | `GET /reports/rolls?loom=` | The grade of each uncut roll |
+| | `GET /reports/rolls/:id` | Its grade, each fault's points and likely causes, and its repeats |
+| | `GET /reports/looms?from=&before=` | Each loom's total, for cloths started between two optional RFC 3339 times |
+| | `PUT /standard` | See below |
+| | `PUT /looms/:id` | `rollers`, each with a `name` and a `circumference_mm` |
+| | `POST`, `DELETE /looms/:id/key` | Issues or revokes the loom's bearer `key`. Ten minutes after login, issuing takes your `password` |
+| | `DELETE /cloths/:id/events/:event` | Strikes out a wrong event |
+| | `GET`, `POST /people`, `DELETE /people/:id` | `name`, `password`, `role` (`inspector`, `manager` or `admin`) |
+
+A list is `{"items": […], "next": …}`. Pass `next` as `?cursor=`, and up to 200 as `?limit=`. A
+refusal is `{"error": CODE, "message": …}`. Send an `Idempotency-Key` header with a fault or an
+event, so that a retry doesn't post it twice.
+
+The mill's standard starts as the four-point system:
+
+    {
+      "penalties": {
+        "cap_per_meter": 4,
+        "bands": [{"from_mm": 1, "points": 1}, {"from_mm": 76, "points": 2},
+                  {"from_mm": 151, "points": 3}, {"from_mm": 231, "points": 4}],
+        "bands_by_kind": {"hole": [{"from_mm": 1, "points": 2}, {"from_mm": 26, "points": 4}]}
+      },
+      "grade_limits": {"first": 20, "second": 40},
+      "event_reach_mm": 200,
+      "repeats": {"min_occurrences": 4, "tolerance_percent": 3}
+    }
+
+A fault is due the most points of any band that its length reaches, and a long one is scored a meter
+at a time. A roll is `first`, `second` or `reject`, by its points per 100 m. NOTES.md has the finer
+rules, and the limits.
+
+## What's proved
+
+- **The cap.** Wherever a meter of a roll starts, the faults that begin in it are charged whole
+  points that add up to no more than the cap. A long fault counts as beginning again at each meter.
+- **Nothing is let off.** A length is due what its bands say, and what's due is charged in full unless
+  a meter is at the cap. Choosing a fault's bands, and splitting it into meters and placing those, are
+  only tested.
+- **Faults stay put.** Cutting or reversing a roll leaves each of its millimeters at the same place in
+  the cloth, and converting to or from a roll's scale is exact. No route edits a stored fault,
+  the stretch of cloth that a stored roll stands for, or the lengths of a finished cloth that has faults.
+- **Shrinkage** is undone in proportion, rounding down, and never merges or reorders two places.
+- **Repeats are genuine.** Each has at least the mill's number of occurrences, which is 3 or more. They
+  are of one kind, and each gap is within the tolerance of the roller's circumference. That a repeat
+  which is there gets found is only tested.
+- **Grades** follow the limits exactly, with no error from rounding.
+- **Only a manager** changes the standard or a loom's rollers, or strikes out an event.
+
+Those proofs are about the calculations and the stored rows, and trust the store and sign-in. That
+the routes give the calculations the right rows, and send what they return, is only tested. So are
+the likely events, the loom totals, who else may use each route, and that acknowledged writes survive
+crashes and disk faults. That a fault lies within its cloth is checked on every write.
