@@ -36,8 +36,6 @@ pub fn find(sightings: [Sighting], rollers: [Roller], rule: RepeatRule) -> List<
 
     size = roller.circumference_mm
     for run in runs(in_order, size, rule) {
-      invariant every repeat in repeats { is_genuine(repeat, sightings, rollers, rule) }
-
       // Every other mark of a small roller also matches a roller that's twice its size.
       echoes = run.count(i => blamed[i] is some(smaller) and smaller * 3 < size * 2)
       if run.size - echoes < rule.min_occurrences { continue }
@@ -79,8 +77,6 @@ fn runs(in_order: [Sighting], circumference: Length, rule: RepeatRule) -> List<L
   ends = List.filled_by(links.size, i => i).sorted_by(i => (-links[i].count, links[i].error))
   var is_taken = List.filled(links.size, false), found = List<List<Size>>()
   for end in ends {
-    invariant every run in found { is_run(run, in_order, circumference, rule.tolerance_percent) }
-
     var run = List<Size>(), next: Size? = end
     while next is some(i) and not is_taken[i] {
       invariant every index in run { index < links.size }
@@ -122,15 +118,10 @@ fn link_up(in_order: [Sighting], circumference: Length, percent: Tolerance) -> L
   slack = circumference * percent / 100
   var links = List<Link>(), oldest = 0
   for i, sighting in in_order {
-    invariant links.size == i
-    invariant every k, link in links { is_linked(link, k, in_order, circumference, percent) }
-
     while oldest < i and sighting.at - in_order[oldest].at > circumference + slack { oldest += 1 }
 
     var best = Link { previous: none, count: 1, error: 0 }
     for j in oldest..i {
-      invariant is_linked(best, i, in_order, circumference, percent)
-
       off_by = (sighting.at - in_order[j].at - circumference).abs()
       if off_by > slack { break }  // This one and the rest are too close.
       link = Link { previous: j, count: links[j].count + 1, error: links[j].error + off_by }

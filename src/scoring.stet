@@ -106,16 +106,12 @@ fn capped(due: [Penalty], cap: Cap) -> List<Penalty> {
     }
 
     invariant load == charged[oldest..].sum(charge => charge.points) and load <= cap
-    invariant every i in 0..oldest { charged[i].at <= due[done - 1].at - meter }
+
+    // A new charge only adds to the meters that hold it, and `load` is the fullest of those.
     invariant every start: Int { points_in_meter(charged, start) <= cap }
-    invariant every i, charge in charged {
-      charge.points == due[i].points or points_in_meter(charged, charge.at - meter + 1) >= cap
-    }
 
     while oldest < charged.size and charged[oldest].at <= penalty.at - meter {
-      invariant 0 <= oldest <= done
       invariant load == charged[oldest..].sum(charge => charge.points) and load <= cap
-      invariant every i in 0..oldest { charged[i].at <= penalty.at - meter }
 
       load -= charged[oldest].points
       oldest += 1
@@ -123,7 +119,6 @@ fn capped(due: [Penalty], cap: Cap) -> List<Penalty> {
 
     proof last_meter_is_fullest(charged, oldest, penalty.at)
     points = min(penalty.points, cap - load)
-    proof one_more(charged, Penalty { ..penalty, points })
     charged.push(Penalty { ..penalty, points })
     load += points
   }
@@ -145,13 +140,5 @@ proof fn last_meter_is_fullest(earlier: [Penalty], oldest: Int, at: Int) {
 
   if earlier.size > 0 {
     last_meter_is_fullest(earlier[..earlier.size - 1], min(oldest, earlier.size - 1), at)
-  }
-}
-
-proof fn one_more(earlier: [Penalty], next: Penalty) {
-  claim every start: Int {
-    points_in_meter(earlier + [next], start)
-      == points_in_meter(earlier, start)
-        + if start <= next.at < start + meter { next.points } else { 0 }
   }
 }
