@@ -71,6 +71,80 @@ test "a new standard regrades the rolls, and one that makes no sense is refused"
   })
 }
 
+// Replaces one setting of the mill's standard.
+fn change_standard(mill: Mill, setting: Str, from: Int, to: Int) {
+  standard = mill.manager.get("/standard").body
+  changed = standard.replace("\"{setting}\":{from}", "\"{setting}\":{to}")
+  expect changed != standard and mill.manager.put("/standard", changed).status() == 200
+}
+
+// R1's points in its own report, in the list of grades and in its loom's total.
+fn points_in_each_report(mill: Mill) -> List<Int> {
+  [
+    mill.manager.get("/reports/rolls/R1").int_at("points"),
+    mill.manager.get("/reports/rolls").int_at("items.0.points"),
+    mill.manager.get("/reports/looms").int_at("items.0.points"),
+  ]
+}
+
+test "every report follows the mill's own cap, bands and grade limits" {
+  with_server(() => {
+    mill = open_mill()
+    faulty_roll(mill)
+    change_standard(mill, "cap_per_meter", 4, 1)
+    expect points_in_each_report(mill) == [6, 6, 6]
+    change_standard(mill, "cap_per_meter", 1, 9)
+    expect points_in_each_report(mill) == [26, 26, 26]
+    change_standard(mill, "from_mm", 26, 31)  // The holes are now small ones.
+    expect points_in_each_report(mill) == [22, 22, 22]
+
+    for (limit, from, to, grade) in [("second", 40, 27, "reject"), ("second", 27, 28, "second")] {
+      change_standard(mill, limit, from, to)
+      expect mill.manager.get("/reports/rolls/R1").text_at("grade") == grade
+      expect mill.manager.get("/reports/rolls").text_at("items.0.grade") == grade
+    }
+  })
+}
+
+test "an event is a likely cause only within the mill's own reach" {
+  with_server(() => {
+    mill = open_mill()
+    finished_cloth(mill, "C1", "R1")
+    _ = mill.loom.post("/cloths/C1/events", `{"kind":"stop","at_mm":9700}`)
+    _ = mill.loom.post("/cloths/C1/events", `{"kind":"yarn_change","at_mm":10100}`)
+    _ = mill.inspector.post("/rolls/R1/faults", fault_at("bar", 8_000, 1))  // woven at 10 m
+
+    for (from, to, count) in [(200, 300, 2), (300, 299, 1), (299, 100, 1), (100, 99, 0)] {
+      change_standard(mill, "event_reach_mm", from, to)
+      expect mill.manager.get("/reports/rolls/R1").int_at("faults.0.likely_events.size") == count
+    }
+  })
+}
+
+test "a repeat takes the mill's own number of occurrences, within its own tolerance" {
+  with_server(() => {
+    mill = open_mill()
+    finished_cloth(mill, "C1", "R1")
+
+    // As woven, the gaps are 500, 500, 510 and 525 mm.
+    for at in [0, 400, 800, 1_208, 1_628] {
+      _ = mill.inspector.post("/rolls/R1/faults", fault_at("oil", at, 1))
+    }
+
+    for (setting, from, to, occurrences) in [
+      ("min_occurrences", 4, 5, 0),
+      ("tolerance_percent", 3, 5, 5),
+      ("tolerance_percent", 5, 1, 0),
+      ("min_occurrences", 5, 3, 3),
+    ] {
+      change_standard(mill, setting, from, to)
+      report = mill.manager.get("/reports/rolls/R1")
+      expect report.int_at("repeats.size") == min(occurrences, 1)
+      if occurrences > 0 { expect report.int_at("repeats.0.occurrences") == occurrences }
+    }
+  })
+}
+
 test "a fault on a shrunk, reversed and cut roll is traced to the events where it was woven" {
   with_server(() => {
     mill = open_mill()
