@@ -1,0 +1,226 @@
+// Sends a drawn day's work through the routes, and after each step compares every report with what
+// the plain model says.
+import json { Json }
+import random { Rng }
+import server/scenarios { kill, Reply, start, TestClient }
+import ./plain_mill {
+  Band, Cloth, Fault, Grade, Limits, Penalties, RepeatRule, Roll, Standard, Total,
+}
+import ./scenes { cut_at, loom_with_key, Mill, open_mill, with_server }
+
+with scenarios
+
+const kinds: List<Text> = ["slub", "hole", "oil"]
+const looms: List<Text> = ["L1", "L2"]
+
+// The server's clients, and the model of what it should hold. There's a key for each of `looms`.
+data Day { mill: Mill, keys: List<TestClient>, rng: Rng, standard: Standard, cloths: List<Cloth> }
+
+fn Day.one_of<T: Copy>(edit self, choices: [T]) -> T { choices[@rng.below(choices.size)] }
+
+// Places are near multiples of a quarter meter, so that they often meet, or are just a meter apart.
+fn Day.place_below(edit self, limit: Int) -> Int {
+  (@rng.below(20) * 250 + @rng.between(-1, 1)).floor_mod(limit)
+}
+
+fn winding(is_turned: Bool) -> Str {
+  if is_turned { "backward" } else { "forward" }
+}
+
+fn Day.weave(edit self, id: Str) {
+  loom = @rng.below(looms.size)
+  finished_mm = @one_of([2_000, 3_001, 4_000])
+  woven_mm = finished_mm + @one_of([0, 0, 333, 1_000])
+  is_turned = @rng.chance(0.5)
+  _ = @keys[loom].post("/cloths", json.object().put("id", id).finish())
+  _ = @keys[loom].put("/cloths/{id}/woven", json.object().put("woven_mm", woven_mm).finish())
+  sent =
+    json.object().put("finished_mm", finished_mm).put("roll", id).put("winding", winding(is_turned))
+  expect @mill.inspector.post("/cloths/{id}/finishing", sent.finish()).status() == 201
+
+  var cloth = Cloth { id, loom: looms[loom], woven_mm, finished_mm }
+  tape = if is_turned { cloth.whole_tape().reversed() } else { cloth.whole_tape() }
+  cloth.rolls.push(Roll { id, tape, is_turned })
+  @cloths.push(cloth)
+}
+
+fn Day.cut(edit self, cloth: Int, index: Int) {
+  roll = copy @cloths[cloth].rolls[index]
+  if roll.tape.size == 1 { return }
+  at = 1 + @place_below(roll.tape.size - 1)
+  (head, tail) = ("{roll.id}a", "{roll.id}b")
+  status = @mill.inspector.post("/rolls/{roll.id}/cut", cut_at(at, head, tail)).status()
+  expect status == if roll.is_cut { 409 } else { 201 }
+  if roll.is_cut { return }
+
+  edit rolls = @cloths[cloth].rolls
+  rolls[index].is_cut = true
+  rolls.push(Roll { id: head, tape: roll.tape[..at], is_turned: roll.is_turned })
+  rolls.push(Roll { id: tail, tape: roll.tape[at..], is_turned: roll.is_turned })
+}
+
+fn Day.rewind(edit self, cloth: Int, index: Int) {
+  is_turned = @rng.chance(0.5)
+  edit roll = @cloths[cloth].rolls[index]
+  sent = json.object().put("winding", winding(is_turned)).finish()
+  status = @mill.inspector.put("/rolls/{roll.id}/winding", sent).status()
+  expect status == if roll.is_cut { 409 } else { 200 }
+  if roll.is_cut or roll.is_turned == is_turned { return }
+
+  roll.is_turned = is_turned
+  roll.tape.reverse()
+}
+
+// Now and then, the fault was measured while the roll was wound the other way.
+fn Day.post_fault(edit self, cloth: Int, index: Int, kind: Str, at: Int, length: Int) {
+  is_from_other_end = @rng.chance(0.2)
+  roll = @cloths[cloth].rolls[index]
+  var sent = json.object().put("kind", kind).put("length_mm", length)
+  if is_from_other_end and at + length <= roll.tape.size {
+    sent =
+      sent.put("at_mm", roll.tape.size - at - length).put("winding", winding(not roll.is_turned))
+  } else {
+    sent = sent.put("at_mm", at)
+  }
+
+  reply = @mill.inspector.post("/rolls/{roll.id}/faults", sent.finish())
+  if at + length > roll.tape.size {
+    expect reply.status() == 422
+    return
+  }
+
+  (a, b) = (roll.tape[at], roll.tape[at + length - 1])
+  fault = Fault { id: reply.text_at("id"), kind, first: min(a, b), last: max(a, b) }
+  @cloths[cloth].faults.push(fault)
+}
+
+fn Day.find_fault(edit self, cloth: Int, index: Int) {
+  at = @place_below(@cloths[cloth].rolls[index].tape.size)
+  length = @one_of([1, 1, 25, 26, 250, 251, 1_000, 1_001, 1_026, 2_250])
+  kind = @one_of(kinds)
+  @post_fault(cloth, index, kind, at, length)
+}
+
+fn Day.withdraw_fault(edit self, cloth: Int, index: Int) {
+  if @cloths[cloth].faults.is_empty() { return }
+  which = @rng.below(@cloths[cloth].faults.size)
+  (roll, fault) = (@cloths[cloth].rolls[index], @cloths[cloth].faults[which])
+  is_on_roll = roll.tape.any(number => fault.first <= number <= fault.last)
+  status = @mill.inspector.delete("/rolls/{roll.id}/faults/{fault.id}").status()
+  expect status == if is_on_roll { 204 } else { 404 }
+  if is_on_roll { _ = @cloths[cloth].faults.remove(which) }
+}
+
+fn Day.bands(edit self) -> List<Band> {
+  var bands = List<Band>()
+  for _ in 0..@rng.between(1, 3) {
+    bands.push(Band { from_mm: @one_of([1, 1, 26, 251, 1_000]), points: @rng.between(0, 6) })
+  }
+
+  bands
+}
+
+fn Day.set_standard(edit self) {
+  cap_per_meter = @rng.between(1, 9)
+  bands = @bands()
+  var bands_by_kind = Map<Text, List<Band>>()
+  for kind in kinds {
+    if @rng.chance(0.4) { bands_by_kind[kind] = @bands() }
+  }
+
+  first = @one_of([0, 100, 200])
+  @standard = Standard {
+    penalties: Penalties { cap_per_meter, bands, bands_by_kind },
+    grade_limits: Limits { first, second: first + @one_of([0, 100, 400]) },
+    event_reach_mm: @one_of([0, 125, 250, 1_000]),
+    repeats: RepeatRule {
+      min_occurrences: @rng.between(3, 5),
+      tolerance_percent: @one_of([1, 4, 10]),
+    },
+  }
+
+  expect @mill.manager.put("/standard", json.encode(@standard)).status() == 200
+}
+
+fn Day.take_step(edit self) {
+  cloth = @rng.below(@cloths.size)
+  index = @rng.below(@cloths[cloth].rolls.size)
+  match @rng.below(16) {
+    0..=2 => @cut(cloth, index)
+    3..=5 => @rewind(cloth, index)
+    6..=7 => @set_standard()
+    8 => @withdraw_fault(cloth, index)
+    9 => {
+      kill()
+      start([])
+    }
+    else => @find_fault(cloth, index)
+  }
+}
+
+data SeenFault is Json {
+  id: Text,
+  kind: Text,
+  at_mm: Int,
+  length_mm: Int,
+  woven_from_mm: Int,
+  woven_to_mm: Int,
+  points: Int,
+}
+
+fn list_at<T: Json + Owned>(reply: Reply, path: Str) -> List<T> {
+  json.decode<List<T>>(reply.json_at(path))
+}
+
+fn Day.check_roll(self, cloth: Cloth, roll: Roll) {
+  report = @mill.manager.get("/reports/rolls/{roll.id}")
+  expect json.decode<Grade>(report.body) == cloth.grade(roll, @standard)
+
+  found = cloth.found_on(roll.tape, @standard.penalties).sorted_by(it => it.at_mm)
+  expect list_at<SeenFault>(report, "faults") == found.map(it => SeenFault {
+    id: it.fault.id,
+    kind: it.fault.kind,
+    at_mm: it.at_mm,
+    length_mm: it.length_mm,
+    woven_from_mm: cloth.as_woven(it.fault.first),
+    woven_to_mm: cloth.as_woven(it.fault.last + 1),
+    points: it.points,
+  })
+}
+
+fn Day.check_reports(self) {
+  var grades = List<Grade>()
+  for cloth in @cloths {
+    for roll in cloth.rolls {
+      @check_roll(cloth, roll)
+      if not roll.is_cut { grades.push(cloth.grade(roll, @standard)) }
+    }
+  }
+
+  grades.sort_by(grade => grade.roll[..])
+  expect list_at<Grade>(@mill.manager.get("/reports/rolls"), "items") == grades
+  expect list_at<Grade>(@mill.manager.get("/reports/rolls?loom=L2"), "items")
+    == grades.filter(grade => grade.loom == "L2")
+  expect list_at<Total>(@mill.manager.get("/reports/looms"), "items")
+    == looms.map(loom => plain_mill.total(loom, @cloths, @standard.penalties))
+}
+
+test "the reports agree with a plain model, however the cloth is cut and wound" (seed: u64) {
+  set_time_limit(5m)
+  with_server(() => {
+    mill = open_mill()
+    var day = Day {
+      mill,
+      keys: [mill.loom, loom_with_key(mill.manager, "L2")],
+      rng: random.new(seed),
+      standard: json.decode<Standard>(mill.manager.get("/standard").body),
+      cloths: [],
+    }
+
+    for id in ["C1", "C10"] { day.weave(id) }
+    for _ in 0..40 {
+      day.take_step()
+      day.check_reports()
+    }
+  })
+}

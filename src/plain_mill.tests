@@ -1,0 +1,123 @@
+// A slow model of the mill, written from SPEC.md and NOTES.md. It mustn't use the server's code, or
+// one mistake could be in both.
+//
+// A roll is a tape with each millimeter's number printed on it, which is really cut and turned.
+import json { Json }
+
+pub data Band { from_mm: Int, points: Int }
+pub data Penalties { cap_per_meter: Int, bands: List<Band>, bands_by_kind: Map<Text, List<Band>> }
+pub data Limits { first: Int, second: Int }
+pub data RepeatRule { min_occurrences: Int, tolerance_percent: Int }
+
+pub data Standard {
+  penalties: Penalties,
+  grade_limits: Limits,
+  event_reach_mm: Int,
+  repeats: RepeatRule,
+}
+
+pub Standard is Json
+
+// `first` and `last` are the lowest and the highest number that the fault covers.
+pub data Fault { id: Text, kind: Text, first: Int, last: Int }
+
+pub data Roll { id: Text, tape: List<Int>, is_turned: Bool, is_cut: Bool = false }
+
+pub data Cloth {
+  id: Text,
+  loom: Text,
+  woven_mm: Int,
+  finished_mm: Int,
+  rolls: List<Roll> = [],
+  faults: List<Fault> = [],
+}
+
+pub fn Cloth.whole_tape(self) -> List<Int> { List.filled_by(@finished_mm, number => number) }
+pub fn Cloth.as_woven(self, number: Int) -> Int { number * @woven_mm / @finished_mm }
+
+// Where a fault shows on a tape, and what it's charged there.
+pub data Found { fault: Fault, at_mm: Int, length_mm: Int, points: Int = 0 }
+
+// Lays out each point that's due, and keeps it unless the meter behind it is already full.
+pub fn Cloth.found_on(self, tape: [Int], table: Penalties) -> List<Found> {
+  var found = List<Found>(), due = List<(Int, Int)>()
+  for fault in @faults {
+    at_mm = tape.find_where(number => fault.first <= number <= fault.last) else continue
+    numbers = tape.filter(number => fault.first <= number <= fault.last).sorted()
+    bands = table.bands_by_kind.get(fault.kind) else table.bands
+    for part in numbers.chunks(1_000) {
+      points = bands.filter(band => band.from_mm <= part.size).map(band => band.points).max() else 0
+      due.grow_by(points, (part[0], found.size))
+    }
+
+    found.push(Found { fault, at_mm, length_mm: numbers.size })
+  }
+
+  var kept = List<Int>()
+  for (number, index) in due.sorted() {
+    if kept.count(earlier => number - earlier < 1_000) >= table.cap_per_meter { continue }
+    kept.push(number)
+    found[index].points += 1
+  }
+
+  found
+}
+
+pub fn per_100m(points: Int, length_mm: Int) -> Int {
+  (points * 100_000 + length_mm - 1) / length_mm
+}
+
+pub data Grade is Json {
+  roll: Text,
+  cloth: Text,
+  loom: Text,
+  length_mm: Int,
+  points: Int,
+  points_per_100m: Int,
+  grade: Text,
+}
+
+pub fn Cloth.grade(self, roll: Roll, standard: Standard) -> Grade {
+  points = @found_on(roll.tape, standard.penalties).sum(it => it.points)
+  rate = per_100m(points, roll.tape.size)
+  limits = standard.grade_limits
+  Grade {
+    roll: roll.id,
+    cloth: @id,
+    loom: @loom,
+    length_mm: roll.tape.size,
+    points,
+    points_per_100m: rate,
+    grade: if rate > limits.second {
+      "reject"
+    } else if rate > limits.first {
+      "second"
+    } else {
+      "first"
+    },
+  }
+}
+
+pub data Total is Json {
+  loom: Text,
+  cloths: Int,
+  finished_mm: Int,
+  faults: Int,
+  points: Int,
+  points_per_100m: Int?,
+}
+
+// This never looks at a roll.
+pub fn total(loom: Str, cloths: [Cloth], table: Penalties) -> Total {
+  own = cloths.filter(cloth => cloth.loom == loom)
+  finished_mm = own.sum(cloth => cloth.finished_mm)
+  points = own.sum(cloth => cloth.found_on(cloth.whole_tape(), table).sum(it => it.points))
+  Total {
+    loom,
+    cloths: own.size,
+    finished_mm,
+    faults: own.sum(cloth => cloth.faults.size),
+    points,
+    points_per_100m: if own.is_empty() { none } else { per_100m(points, finished_mm) },
+  }
+}
