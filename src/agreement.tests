@@ -4,7 +4,7 @@ import json { Json }
 import random { Rng }
 import server/scenarios { kill, Reply, start, TestClient }
 import ./plain_mill {
-  Band, Cloth, Fault, Grade, Limits, Penalties, RepeatRule, Roll, Standard, Total,
+  Band, Cloth, Event, Fault, Grade, Limits, Penalties, RepeatRule, Roll, Run, Standard, Total,
 }
 import ./scenes { cut_at, loom_with_key, Mill, open_mill, with_server }
 
@@ -14,7 +14,14 @@ const kinds: List<Text> = ["slub", "hole", "oil"]
 const looms: List<Text> = ["L1", "L2"]
 
 // The server's clients, and the model of what it should hold. There's a key for each of `looms`.
-data Day { mill: Mill, keys: List<TestClient>, rng: Rng, standard: Standard, cloths: List<Cloth> }
+data Day {
+  mill: Mill,
+  keys: List<TestClient>,
+  rng: Rng,
+  standard: Standard,
+  circumferences: Map<Text, Int>,  // of each loom's one roller
+  cloths: List<Cloth> = [],
+}
 
 fn Day.one_of<T: Copy>(edit self, choices: [T]) -> T { choices[@rng.below(choices.size)] }
 
@@ -101,6 +108,19 @@ fn Day.find_fault(edit self, cloth: Int, index: Int) {
   @post_fault(cloth, index, kind, at, length)
 }
 
+// Posts faults that are about a turn of the loom's roller apart. The last may be off the roll.
+fn Day.find_marks(edit self, cloth: Int, index: Int) {
+  Cloth { loom, woven_mm, finished_mm, .. } = copy @cloths[cloth]
+  turn = @circumferences[loom] * finished_mm / woven_mm
+  kind = @one_of(kinds)
+  var at = @rng.below(500)
+  for _ in 0..@rng.between(2, 5) {
+    length = @one_of([1, 1, 30])
+    @post_fault(cloth, index, kind, at, length)
+    at += turn + turn * @one_of([0, 0, 0, 0, -1, 4, -10, 11]) / 100
+  }
+}
+
 fn Day.withdraw_fault(edit self, cloth: Int, index: Int) {
   if @cloths[cloth].faults.is_empty() { return }
   which = @rng.below(@cloths[cloth].faults.size)
@@ -109,6 +129,28 @@ fn Day.withdraw_fault(edit self, cloth: Int, index: Int) {
   status = @mill.inspector.delete("/rolls/{roll.id}/faults/{fault.id}").status()
   expect status == if is_on_roll { 204 } else { 404 }
   if is_on_roll { _ = @cloths[cloth].faults.remove(which) }
+}
+
+fn Day.post_event(edit self, cloth: Int) {
+  kind = @one_of(["stop", "yarn_change"])
+  at_mm = @rng.below(@cloths[cloth].woven_mm / 250 + 1) * 250
+  key = @keys[looms.find(@cloths[cloth].loom) else panic("every cloth has a loom")]
+  sent = json.object().put("kind", kind).put("at_mm", at_mm).finish()
+  id = key.post("/cloths/{@cloths[cloth].id}/events", sent).text_at("id")
+  @cloths[cloth].events.push(Event { id, kind, at_mm })
+}
+
+fn Day.strike_out_event(edit self, cloth: Int) {
+  event = @cloths[cloth].events.pop() else return
+  expect @mill.manager.delete("/cloths/{@cloths[cloth].id}/events/{event.id}").status() == 204
+}
+
+fn Day.change_roller(edit self) {
+  loom = @one_of(looms)
+  size = @one_of([250, 490, 500])
+  roller = json.object().put("name", "take-up").put("circumference_mm", size).finish()
+  expect @mill.manager.put("/looms/{loom}", "\{\"rollers\":[{roller}]}").status() == 200
+  @circumferences[loom] = size
 }
 
 fn Day.bands(edit self) -> List<Band> {
@@ -145,7 +187,7 @@ fn Day.set_standard(edit self) {
 fn Day.take_step(edit self) {
   cloth = @rng.below(@cloths.size)
   index = @rng.below(@cloths[cloth].rolls.size)
-  match @rng.below(16) {
+  match @rng.below(26) {
     0..=2 => @cut(cloth, index)
     3..=5 => @rewind(cloth, index)
     6..=7 => @set_standard()
@@ -154,6 +196,10 @@ fn Day.take_step(edit self) {
       kill()
       start([])
     }
+    10..=14 => @post_event(cloth)
+    15 => @strike_out_event(cloth)
+    16 => @change_roller()
+    17..=19 => @find_marks(cloth, index)
     else => @find_fault(cloth, index)
   }
 }
@@ -172,8 +218,7 @@ fn list_at<T: Json + Owned>(reply: Reply, path: Str) -> List<T> {
   json.decode<List<T>>(reply.json_at(path))
 }
 
-fn Day.check_roll(self, cloth: Cloth, roll: Roll) {
-  report = @mill.manager.get("/reports/rolls/{roll.id}")
+fn Day.check_points(self, cloth: Cloth, roll: Roll, report: Reply) {
   expect json.decode<Grade>(report.body) == cloth.grade(roll, @standard)
 
   found = cloth.found_on(roll.tape, @standard.penalties).sorted_by(it => it.at_mm)
@@ -188,11 +233,74 @@ fn Day.check_roll(self, cloth: Cloth, roll: Roll) {
   })
 }
 
+data SeenCause is Json { id: Text, kind: Text, at_mm: Int, distance_mm: Int }
+data Traced is Json { id: Text, likely_events: List<SeenCause>, likely_rollers: List<Text> }
+
+fn Day.check_events(self, cloth: Cloth, report: Reply) {
+  for traced in list_at<Traced>(report, "faults") {
+    fault = cloth.faults.first_where(it => it.id == traced.id) else panic("an unknown fault")
+    causes = traced.likely_events
+    expect causes.map(it => (it.kind, it.at_mm)).sorted()
+      == cloth.likely_events(fault, @standard.event_reach_mm)
+    expect causes.map(it => it.distance_mm)
+      == causes.map(it => (it.at_mm - cloth.as_woven(fault.first)).abs()).sorted()
+    expect causes.all(it => cloth.events.has(Event { id: it.id, kind: it.kind, at_mm: it.at_mm }))
+  }
+}
+
+data SeenRepeat is Json {
+  circumference_mm: Int,
+  kind: Text,
+  occurrences: Int,
+  spacing_mm: Int,
+  woven_from_mm: Int,
+  woven_to_mm: Int,
+}
+
+// The ids of the faults that a report blames on a roller.
+fn blamed(report: Reply) -> Set<Text> {
+  Set.of(
+    list_at<Traced>(report, "faults")
+      .filter(it => it.likely_rollers == ["take-up"])
+      .map(it => it.id)
+  )
+}
+
+// Runs may share faults, and NOTES.md doesn't say which of those is chosen. So each repeat has to
+// be a run, and the longest has to be reported. `whole` is the report of the cloth's first roll.
+fn Day.check_repeats(self, cloth: Cloth, whole: Reply) {
+  size = @circumferences[cloth.loom]
+  runs = cloth.runs(size, @standard.repeats)
+  repeats = list_at<SeenRepeat>(whole, "repeats")
+  for repeat in repeats {
+    SeenRepeat { kind, occurrences: count, woven_from_mm: from, woven_to_mm: to, .. } = repeat
+    expect runs.has(Run { kind, from, to, count })
+    expect repeat.circumference_mm == size and repeat.spacing_mm == (to - from) / (count - 1)
+  }
+
+  expect repeats.map(it => it.occurrences).max() == runs.map(run => run.count).max()
+  expect repeats.sum(it => it.occurrences) == blamed(whole).size
+}
+
+// A cut neither hides a repeat nor makes one.
+fn check_part_of(whole: Reply, part: Reply) {
+  on_part = Set.of(list_at<Traced>(part, "faults").map(it => it.id))
+  expect blamed(part) == blamed(whole).intersection(on_part)
+
+  (all, shown) = (list_at<SeenRepeat>(whole, "repeats"), list_at<SeenRepeat>(part, "repeats"))
+  expect shown.all(repeat => all.has(repeat)) and shown.is_empty() == blamed(part).is_empty()
+}
+
 fn Day.check_reports(self) {
   var grades = List<Grade>()
   for cloth in @cloths {
+    whole = @mill.manager.get("/reports/rolls/{cloth.id}")
+    @check_repeats(cloth, whole)
     for roll in cloth.rolls {
-      @check_roll(cloth, roll)
+      report = @mill.manager.get("/reports/rolls/{roll.id}")
+      @check_points(cloth, roll, report)
+      @check_events(cloth, report)
+      check_part_of(whole, report)
       if not roll.is_cut { grades.push(cloth.grade(roll, @standard)) }
     }
   }
@@ -214,11 +322,11 @@ test "the reports agree with a plain model, however the cloth is cut and wound" 
       keys: [mill.loom, loom_with_key(mill.manager, "L2")],
       rng: random.new(seed),
       standard: json.decode<Standard>(mill.manager.get("/standard").body),
-      cloths: [],
+      circumferences: Map.of(looms, loom => (loom, 500)),
     }
 
     for id in ["C1", "C10"] { day.weave(id) }
-    for _ in 0..40 {
+    for _ in 0..50 {
       day.take_step()
       day.check_reports()
     }

@@ -23,6 +23,8 @@ pub data Fault { id: Text, kind: Text, first: Int, last: Int }
 
 pub data Roll { id: Text, tape: List<Int>, is_turned: Bool, is_cut: Bool = false }
 
+pub data Event is Json { id: Text, kind: Text, at_mm: Int }
+
 pub data Cloth {
   id: Text,
   loom: Text,
@@ -30,6 +32,7 @@ pub data Cloth {
   finished_mm: Int,
   rolls: List<Roll> = [],
   faults: List<Fault> = [],
+  events: List<Event> = [],
 }
 
 pub fn Cloth.whole_tape(self) -> List<Int> { List.filled_by(@finished_mm, number => number) }
@@ -120,4 +123,38 @@ pub fn total(loom: Str, cloths: [Cloth], table: Penalties) -> Total {
     points,
     points_per_100m: if own.is_empty() { none } else { per_100m(points, finished_mm) },
   }
+}
+
+// The kind and the place of each likely event. Of two that are as near, it's the earlier.
+pub fn Cloth.likely_events(self, fault: Fault, reach_mm: Int) -> List<(Text, Int)> {
+  at = @as_woven(fault.first)
+  var likely = List<(Text, Int)>()
+  for kind in ["stop", "yarn_change"] {
+    near = @events.filter(event => event.kind == kind and (event.at_mm - at).abs() <= reach_mm)
+    best = near.min_by(event => ((event.at_mm - at).abs(), event.at_mm)) else continue
+    likely.push((best.kind, best.at_mm))
+  }
+
+  likely
+}
+
+// Faults of one kind on consecutive turns of a roller. `from` and `to` are as woven.
+pub data Run { kind: Text, from: Int, to: Int, count: Int }
+
+// Every run that's long enough to be a repeat, including those that are part of a longer one.
+pub fn Cloth.runs(self, circumference: Int, rule: RepeatRule) -> Set<Run> {
+  starts = @faults.map(fault => (@as_woven(fault.first), fault.kind)).sorted()
+  var runs = Set<Run>()
+  for (at, kind) in starts {
+    followed = runs.keys().filter(run => {
+      off_by = (at - run.to - circumference).abs()
+      run.kind == kind and off_by * 100 <= circumference * rule.tolerance_percent
+    })
+
+    runs.extend(followed.map(run => Run { ..run, to: at, count: run.count + 1 }))
+    runs.add(Run { kind, from: at, to: at, count: 1 })
+  }
+
+  runs.retain(run => run.count >= rule.min_occurrences)
+  runs
 }
