@@ -91,9 +91,8 @@ rules, and the limits.
 
 - **The cap.** Wherever a meter of a roll starts, the faults that begin in it are charged whole
   points that add up to no more than the cap. A long fault counts as beginning again at each meter.
-- **Nothing is let off.** A length is due what its bands say, and what's due is charged in full unless
-  a meter is at the cap. Choosing a fault's bands, and splitting it into meters and placing those, are
-  only tested.
+- **Nothing is let off, or overcharged.** Each meter of each fault is charged once, by its own kind's
+  bands, and nothing else is. It's charged in full unless the meter that ends there is at the cap.
 - **Faults stay put.** Cutting or reversing a roll leaves each of its millimeters at the same place in
   the cloth, and converting to or from a roll's scale is exact. No route edits a stored fault,
   the stretch of cloth that a stored roll stands for, or the lengths of a finished cloth that has faults.

@@ -61,11 +61,74 @@ pub data Penalty { flaw: Size, at: Position, points: Points }
 // Returns what's charged for each meter of each flaw, in the order that they were woven.
 pub fn charges(flaws: [Flaw], table: PenaltyTable) -> List<Penalty> {
   claim every start: Int { points_in_meter(result, start) <= table.cap_per_meter }
+  claim has_each_meter_once(result, flaws)
+
+  // Nothing is overcharged, and only a full meter lets a fault off any of its points.
+  claim every charge in result {
+    charge.flaw < flaws.size and {
+      due = due_at(flaws[charge.flaw], charge.at, table)
+      is_full = points_in_meter(result, charge.at - meter + 1) == table.cap_per_meter
+      charge.points == due or (charge.points < due and is_full)
+    }
+  }
+
+  var due = penalties_due(flaws, table)
+  due.sort_by_int(penalty => penalty.at)
+  capped(due, table.cap_per_meter)
+}
+
+// A flaw's meters are counted from where it begins, and the last may be shorter.
+spec fn begins_a_meter(span: Span, at: Int) -> Bool {
+  span.covers(at) and (at - span.start) % meter == 0
+}
+
+spec fn count_at(penalties: [Penalty], flaw: Int, at: Int) -> Int {
+  penalties.count(penalty => penalty.flaw == flaw and penalty.at == at)
+}
+
+// There's one penalty for each meter of each flaw, and there are no others.
+pub spec fn has_each_meter_once(penalties: [Penalty], flaws: [Flaw]) -> Bool {
+  every index: Int, at: Int {
+    is_due = 0 <= index < flaws.size and begins_a_meter(flaws[index].span, at)
+    count_at(penalties, index, at) == if is_due { 1 } else { 0 }
+  }
+}
+
+// What the table asks for the meter of a flaw that begins at `at`, before the cap.
+pub spec fn due_at(flaw: Flaw, at: Position, table: PenaltyTable) -> Int {
+  length = if at + meter <= flaw.span.end { meter } else { flaw.span.end - at }
+  match table.bands_by_kind.get(flaw.kind) {
+    some(own_bands) => points_due(own_bands, length)
+    none => points_due(table.bands, length)
+  }
+}
+
+fn penalties_due(flaws: [Flaw], table: PenaltyTable) -> List<Penalty> {
+  claim has_each_meter_once(result, flaws)
+  claim every it in result {
+    it.flaw < flaws.size and it.points == due_at(flaws[it.flaw], it.at, table)
+  }
 
   var due = List<Penalty>()
   for index, flaw in flaws {
+    invariant has_each_meter_once(due, flaws[..index])
+    invariant every it in due {
+      it.flaw < index and it.points == due_at(flaws[it.flaw], it.at, table)
+    }
+
     bands = table.bands_by_kind.get(flaw.kind) else table.bands
     for at in flaw.span.start..flaw.span.end by meter {
+      invariant at >= flaw.span.start and (at - flaw.span.start) % meter == 0
+      invariant every i: Int, place: Int {
+        is_done =
+          0 <= i <= index and begins_a_meter(flaws[i].span, place) and (i < index or place < at)
+        count_at(due, i, place) == if is_done { 1 } else { 0 }
+      }
+
+      invariant every it in due {
+        it.flaw <= index and it.points == due_at(flaws[it.flaw], it.at, table)
+      }
+
       due.push(Penalty {
         flaw: index,
         at,
@@ -74,8 +137,7 @@ pub fn charges(flaws: [Flaw], table: PenaltyTable) -> List<Penalty> {
     }
   }
 
-  due.sort_by_int(penalty => penalty.at)
-  capped(due, table.cap_per_meter)
+  due
 }
 
 // A meter may start anywhere, and not just at a whole number of meters.
@@ -88,6 +150,7 @@ fn capped(due: [Penalty], cap: Cap) -> List<Penalty> {
   proved require due.sorted((a, b) => a.at < b.at)
   claim every start: Int { points_in_meter(result, start) <= cap }
   claim result.size == due.size
+  claim every flaw: Int, at: Int { count_at(result, flaw, at) == count_at(due, flaw, at) }
   claim every i, charge in result {
     charge.flaw == due[i].flaw and charge.at == due[i].at and charge.points <= due[i].points
   }
@@ -103,6 +166,10 @@ fn capped(due: [Penalty], cap: Cap) -> List<Penalty> {
     invariant charged.size == done and 0 <= oldest <= done
     invariant every i, charge in charged {
       charge.flaw == due[i].flaw and charge.at == due[i].at and charge.points <= due[i].points
+    }
+
+    invariant every flaw: Int, at: Int {
+      count_at(charged, flaw, at) == count_at(due[..done], flaw, at)
     }
 
     invariant load == charged[oldest..].sum(charge => charge.points) and load <= cap
