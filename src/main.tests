@@ -4,6 +4,9 @@ import tasks
 import server/access_test { Customer }
 import server/request_search
 import server/scenarios { Reply, TestClient, kill, start }
+import server/verbs { Verbs }
+import ./geometry { Shrinkage }
+import ./state { Cloth, Event, State }
 import ./scenes {
   cut_at, fault_at, finished_cloth, hired, logged_in, loom_with_key, Mill, open_mill, with_server,
 }
@@ -116,5 +119,79 @@ test "whatever fails, what's acknowledged is kept, and a retry doesn't do it twi
     for roll in ["A", "B"] {
       expect mill.inspector.get("/rolls/{roll}/faults").int_at("items.size") == 1
     }
+  })
+}
+
+type Slip = start_a_cloth | give_length | post_event | finish | remeasure | rewind | withdraw_faults
+
+// Each of these is a write about L1's cloths. C1 is finished, and C2 is only woven.
+fn make_slip(edit state: State, slip: Slip) {
+  match slip {
+    :start_a_cloth =>
+      state.cloths.put("C3", Cloth { loom: "L1", started_at: Moment.epoch(), stage: :weaving })
+    :give_length => _ = state.cloths.update("C2", cloth => { cloth.stage = :woven(99) })
+    :post_event => state.events.put(("C1", "e1"), Event { kind: :stop, at_mm: 5, note: "" })
+    :finish => _ = state.cloths.update("C2", cloth => {
+      cloth.stage = :finished(Shrinkage { woven_mm: 100, finished_mm: 80 })
+    })
+    :remeasure => _ = state.cloths.update("C1", cloth => {
+      cloth.stage = :finished(Shrinkage { woven_mm: 100_001, finished_mm: 80_000 })
+    })
+    :rewind => _ = state.rolls.update("R1", roll => { roll.piece.winding = :backward })
+    :withdraw_faults => for key in state.faults.all().keys() { state.faults.remove(key) }
+  }
+}
+
+// A route for looms that has forgotten to ask whose cloth it is.
+fn careless_write(key: http.SignedIn<Text>, request: http.Request, name: Str) -> http.Response {
+  database.write(request, key, (state, tx) => {
+    tx.skip_proof()
+    make_slip(edit state, Slip.from_name(name) else panic("an unknown slip"))
+    http.empty(204)
+  })
+}
+
+fn add_careless_routes(edit router: http.Router<Text>) {
+  add_routes(edit router)
+  router.with(
+    http.Options { caller_kinds: ["team_key"] },
+    group => group.write("POST /slips/:name", careless_write),
+  )
+}
+
+fn serve_carelessly() {
+  with saved_state.Store = database.open() {
+    members.add_admin_from_env("ADMIN_NAME", "ADMIN_PASSWORD", database, role: Role.admin.rank)
+    http_config = http.Config { staff_role: Role.manager.rank }
+    http.serve(
+      "127.0.0.1",
+      8090,
+      http_config,
+      sign_in,
+      http.coded_errors,
+      add_careless_routes,
+      store: database.upkeep(),
+    )
+  }
+}
+
+fn careless_main() -> u8 {
+  serve_carelessly() catch e { panic("the server didn't start: {e}") }
+  0
+}
+
+test "the rules keep a loom to its own cloth, even if a route forgets to" {
+  scenarios.run(careless_main, settings: scenes.first_admin, () => {
+    mill = open_mill()
+    other = loom_with_key(mill.manager, "L10")
+    finished_cloth(mill, "C1", "R1")
+    _ = mill.inspector.post("/rolls/R1/faults", fault_at("slub", 5, 1))
+    _ = mill.loom.post("/cloths", `{"id":"C2"}`)
+    _ = mill.loom.put("/cloths/C2/woven", `{"woven_mm":100}`)
+
+    slip = each(Slip.all)
+    is_weaving = slip is :start_a_cloth | :give_length | :post_event
+    expect other.post("/slips/{slip.name}", "").status() == 500
+    expect mill.loom.post("/slips/{slip.name}", "").status() == if is_weaving { 204 } else { 500 }
   })
 }

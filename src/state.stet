@@ -1,5 +1,6 @@
 // The stored data, and the rules that every change to it has to follow.
 import json { Json }
+import server/api_keys
 import server/saved_state { Tx }
 import server/store
 import ./geometry { Piece, Shrinkage, Span }
@@ -30,6 +31,14 @@ pub ClothIndexes is store.Indexes<Text, Cloth> {
 }
 
 pub fn Cloth.woven_mm(self) -> Length? {
+  // The rules and the routes both call this and `shrinkage`, so only their claims would notice a
+  // mistake in them.
+  claim match @stage {
+    :weaving => result is none
+    :woven(length) => result == length
+    :finished(lengths) => result == lengths.woven_mm
+  }
+
   match @stage {
     :weaving => none
     :woven(length) => length
@@ -38,7 +47,6 @@ pub fn Cloth.woven_mm(self) -> Length? {
 }
 
 pub fn Cloth.shrinkage(self) -> Shrinkage? {
-  // The rules and the routes both call this, so only this claim would notice a mistake in it.
   claim if @stage is :finished(lengths) { result == lengths } else { result is none }
 
   if @stage is :finished(shrinkage) { shrinkage } else { none }
@@ -95,6 +103,11 @@ pub fn State.shrinkage_of(self, roll: Roll) -> Shrinkage {
   @cloths.get(roll.cloth)?.shrinkage() else panic("only a finished cloth has rolls")
 }
 
+// Whether a change is being made with this loom's key. A key's user id is "key:" and its own id.
+pub fn is_by_loom(tx: Tx, loom: Str) -> Bool {
+  api_keys.list(tx.members, :team(loom)).any(key => tx.user_id == "key:{key.id}")
+}
+
 pub const database = saved_state.Database<State>.new()
 
 pub State is saved_state.Stored {
@@ -116,6 +129,36 @@ pub State is saved_state.Stored {
 
     kept_same_loom = tx.keeps_rule("a cloth stays with the loom that wove it", same_loom)
     proved require kept_same_loom
+
+    // An inspector finishes a cloth, but the rest of its row is the loom's.
+    own_cloths = cloths.all_changes(before.cloths, (_, was, now) => {
+      cloth = now else return true
+      (was is some(earlier)
+          and earlier.started_at == cloth.started_at
+          and earlier.woven_mm() == cloth.woven_mm())
+        or is_by_loom(tx, cloth.loom)
+    })
+
+    kept_own_cloths =
+      tx.keeps_rule("only its own loom starts a cloth or gives its woven length", own_cloths)
+    proved require kept_own_cloths
+
+    own_events = events.all_changes(before.events, ((id, _), _, now) => {
+      now is none or (cloths.get(id) is some(cloth) and is_by_loom(tx, cloth.loom))
+    })
+
+    kept_own_events = tx.keeps_rule("only its own loom posts a cloth's events", own_events)
+    proved require kept_own_events
+
+    // A route's options say whether it takes a key, and a proof can't see those.
+    is_person = not tx.user_id.starts_with("key:")
+    only_people = rolls.all_changes(before.rolls, (_, _, _) => is_person)
+      and faults.all_changes(before.faults, (_, _, _) => is_person)
+      and cloths.all_changes(
+        before.cloths,
+        (_, was, now) => is_person or was?.shrinkage() == now?.shrinkage(),
+      )
+    tx.guard_rule("a loom changes no finishing, roll or fault", only_people)
 
     same_stretch = rolls.all_changes(before.rolls, (_, was, now) => match (was, now) {
       (some(a), some(b)) => a.cloth == b.cloth and a.piece.span == b.piece.span

@@ -1,11 +1,13 @@
 // These tests break each rule in `State.rules` on purpose. The routes never do, so nothing else
-// would notice if a rule were weakened or removed.
+// would notice if a rule were weakened or removed. Only a running server can issue a loom's key, so
+// main.tests breaks the rules with those.
 
 fn mill() -> State {
   var state = State {}
   state.looms.put("L1", Loom { rollers: [] })
   stage: Stage = :finished(Shrinkage { woven_mm: 100, finished_mm: 80 })
   state.cloths.put("C1", Cloth { loom: "L1", started_at: Moment.epoch(), stage })
+  state.cloths.put("C2", Cloth { loom: "L1", started_at: Moment.epoch(), stage: :woven(100) })
   piece = Piece { span: Span { start: 0, end: 80 }, winding: :forward }
   state.rolls.put("R1", Roll { cloth: "C1", piece })
   span = Span { start: 10, end: 20 }
@@ -35,6 +37,19 @@ test "a cloth stays with the loom that wove it" {
   expect not is_allowed(:admin, state => state.cloths.remove("C1"))
 }
 
+test "no person writes in a loom's place" {
+  cloth = Cloth { loom: "L1", started_at: Moment.epoch(), stage: :weaving }
+  event = Event { kind: :stop, at_mm: 6, note: "" }
+  expect not is_allowed(:admin, state => state.cloths.put("C3", cloth))
+  expect not is_allowed(:admin, state => state.cloths.put("C2", Cloth {
+    ..cloth,
+    stage: :woven(99),
+  }))
+
+  expect not is_allowed(:admin, state => state.events.put(("C1", "e2"), event))
+  expect not is_allowed(:admin, state => state.events.put(("C1", "e1"), event))
+}
+
 test "only a manager strikes out an event" {
   expect is_allowed(:manager, state => state.events.remove(("C1", "e1")))
   expect not is_allowed(:inspector, state => state.events.remove(("C1", "e1")))
@@ -58,7 +73,7 @@ test "a fault is never edited" {
 }
 
 fn remeasure(edit state: State) {
-  shrinkage = Shrinkage { woven_mm: 101, finished_mm: 80 }
+  shrinkage = Shrinkage { woven_mm: 100, finished_mm: 81 }
   _ = state.cloths.update("C1", cloth => { cloth.stage = :finished(shrinkage) })
 }
 
@@ -72,10 +87,7 @@ test "a finished cloth that has faults keeps its lengths" {
 
 fn may_add_fault(cloth: Str, end: Length) -> Bool {
   fault = Fault { kind: "slub", span: Span { start: 0, end }, note: "", inspector: "ivo" }
-  is_allowed(:inspector, state => {
-    state.cloths.put("C2", Cloth { loom: "L1", started_at: Moment.epoch(), stage: :woven(100) })
-    state.faults.insert((cloth, "f2"), fault)
-  })
+  is_allowed(:inspector, state => state.faults.insert((cloth, "f2"), fault))
 }
 
 test "a fault lies within a finished cloth" {

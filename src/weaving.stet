@@ -6,7 +6,7 @@ import server/http { Created, Reply, Request, Response, SignedIn }
 import server/saved_state { Tx }
 import server/verbs { Verbs }
 import ./cloths
-import ./state { Cloth, database, Event, EventKind, State }
+import ./state { Cloth, database, Event, EventKind, is_by_loom, State }
 import ./units { Label, Length, Note, Position }
 
 pub fn add_routes(edit router: http.Router<Text>) {
@@ -18,7 +18,11 @@ pub fn add_routes(edit router: http.Router<Text>) {
 }
 
 fn loom_of(tx: Tx, key: SignedIn<Text>) -> Text {
-  api_keys.team_of(tx.members, key) else fail error.forbidden("that key has been revoked")
+  claim if succeeds { is_by_loom(tx, result) }
+
+  loom = api_keys.team_of(tx.members, key) else fail error.forbidden("that key has been revoked")
+  if not is_by_loom(tx, loom) { panic("a team's key is listed under that team") }
+  loom
 }
 
 // Another loom's cloth gets 404, as if it didn't exist.
