@@ -98,6 +98,23 @@ pub fn Piece.cut(self, at: Length) -> (Piece, Piece) {
   (Piece { span: head, winding: @winding }, Piece { span: tail, winding: @winding })
 }
 
+// Whether unrolling `head` and then `tail` shows the same cloth as unrolling this piece.
+pub fn Piece.is_made_of(self, head: Piece, tail: Piece) -> Bool {
+  claim if result { head.length() + tail.length() == @length() }
+  claim if result {
+    every mm: Int {
+      head.cloth_mm(mm) == @cloth_mm(mm) and tail.cloth_mm(mm) == @cloth_mm(head.length() + mm)
+    }
+  }
+
+  (first, last) = if @winding is :forward { (head.span, tail.span) } else { (tail.span, head.span) }
+  head.winding == @winding
+    and tail.winding == @winding
+    and first.start == @span.start
+    and first.end == last.start
+    and last.end == @span.end
+}
+
 pub fn Piece.wound(self, winding: Winding) -> Piece {
   claim result.span == @span and result.winding == winding
   claim every mm: Int {

@@ -103,6 +103,17 @@ pub fn State.shrinkage_of(self, roll: Roll) -> Shrinkage {
   @cloths.get(roll.cloth)?.shrinkage() else panic("only a finished cloth has rolls")
 }
 
+spec fn State.has_rolls_within_cloths(self) -> Bool {
+  every id: Text {
+    if @rolls.row(id) is some(roll) {
+      @cloths.row(roll.cloth)?.stage is some(:finished(lengths))
+        and roll.piece.span.end <= lengths.finished_mm
+    }
+  }
+}
+
+pub proof fn new_mill_has_rolls_within_cloths() { claim State {}.has_rolls_within_cloths() }
+
 // Whether a change is being made with this loom's key. A key's user id is "key:" and its own id.
 pub fn is_by_loom(tx: Tx, loom: Str) -> Bool {
   api_keys.list(tx.members, :team(loom)).any(key => tx.user_id == "key:{key.id}")
@@ -169,9 +180,42 @@ pub State is saved_state.Stored {
       tx.keeps_rule("a roll's label always means the same stretch of cloth", same_stretch)
     proved require kept_same_stretch
 
+    rolls_stay = rolls.all_changes(before.rolls, (_, was, now) => match (was, now) {
+      (some(removed), none) => faults.count_under(removed.cloth) == 0
+      else => true
+    })
+
+    kept_rolls_stay = tx.keeps_rule("a cloth that has faults keeps its rolls", rolls_stay)
+    proved require kept_rolls_stay
+
+    cut_in_two = rolls.all_changes(before.rolls, (_, was, now) => {
+      roll = now else return true
+      if was is some(earlier) and earlier.is_cut() { return roll == earlier }
+      [head, tail] = roll.cut_into else return not roll.is_cut()
+      rolls.get(head) is some(outer)
+        and rolls.get(tail) is some(inner)
+        and outer.cloth == roll.cloth
+        and inner.cloth == roll.cloth
+        and roll.piece.is_made_of(outer.piece, inner.piece)
+    })
+
+    kept_cut_in_two =
+      tx.keeps_rule("a roll is cut once, into two parts that make it up", cut_in_two)
+    proved require kept_cut_in_two
+
     events_stay = events.all_changes(before.events, (_, was, _) => was is none or is_manager)
     kept_events_stay = tx.keeps_rule("only a manager strikes out an event", events_stay)
     proved require kept_events_stay
+
+    own_faults = faults.all_changes(before.faults, (_, was, now) => match (was, now) {
+      (none, some(posted)) => posted.inspector == tx.user_id
+      (some(withdrawn), none) => withdrawn.inspector == tx.user_id or is_manager
+      else => true
+    })
+
+    kept_own_faults =
+      tx.keeps_rule("an inspector posts and withdraws only their own faults", own_faults)
+    proved require kept_own_faults
 
     // A fault's woven place comes from its span and its finished cloth's two lengths. The last
     // three rules pin those down.
@@ -193,5 +237,11 @@ pub State is saved_state.Stored {
     })
 
     tx.guard_rule("a fault lies within a finished cloth", on_the_cloth)
+
+    // The proof of that last rule needs a fact about the rolls that a change doesn't touch.
+    if not tx.skips_proof {
+      proved require if before.has_rolls_within_cloths() { after.has_rolls_within_cloths() }
+      proved require if before.has_rolls_within_cloths() { on_the_cloth }
+    }
   }
 }

@@ -16,9 +16,12 @@ fn mill() -> State {
   state
 }
 
-// Returns whether the rules let someone in this role make this edit.
+// Returns whether the rules let Ann, in this role, make this edit.
 fn is_allowed(role: Role, make_edit: fn(edit State)) -> Bool {
-  before = mill()
+  is_allowed_in(mill(), role, make_edit)
+}
+
+fn is_allowed_in(before: State, role: Role, make_edit: fn(edit State)) -> Bool {
   var after = copy before, tx = saved_state.fake_tx("ann", Moment.epoch(), role.rank)
   make_edit(edit after)
   saved_state.run_rules(before, after, edit tx)
@@ -65,6 +68,65 @@ test "a roll's label always means the same stretch of cloth" {
   expect not may_edit_roll(roll => roll.cloth = "C2")
 }
 
+test "a cloth that has faults keeps its rolls" {
+  expect not is_allowed(:admin, state => state.rolls.remove("R1"))
+  expect is_allowed(:admin, state => {
+    state.faults.remove(("C1", "f1"))
+    state.rolls.remove("R1")
+  })
+}
+
+fn forward(start: Position, end: Position) -> Roll {
+  Roll { cloth: "C1", piece: Piece { span: Span { start, end }, winding: :forward } }
+}
+
+fn cut_into(edit state: State, head: Roll, tail: Roll) {
+  state.rolls.put("A", head)
+  state.rolls.put("B", tail)
+  _ = state.rolls.update("R1", roll => { roll.cut_into = ["A", "B"] })
+}
+
+test "a cut leaves two parts that together are the roll" {
+  (head, tail) = (forward(0, 30), forward(30, 80))
+  expect is_allowed(:inspector, state => cut_into(edit state, head, tail))
+  for (bad_head, bad_tail) in [
+    (tail, head),
+    (forward(1, 30), tail),
+    (forward(0, 29), tail),
+    (forward(0, 31), tail),
+    (head, forward(30, 79)),
+    (Roll { ..head, piece: head.piece.wound(:backward) }, tail),
+    (head, Roll { ..tail, piece: tail.piece.wound(:backward) }),
+    (Roll { ..head, cloth: "C2" }, tail),
+    (head, Roll { ..tail, cloth: "C2" }),
+  ] {
+    expect not is_allowed(:admin, state => cut_into(edit state, bad_head, bad_tail))
+  }
+
+  expect not may_edit_roll(roll => roll.cut_into = ["A", "B"])
+  expect not may_edit_roll(roll => roll.cut_into = ["R1"])
+}
+
+test "a roll that has been cut is neither rewound nor put back together" {
+  var before = mill()
+  cut_into(edit before, forward(0, 30), forward(30, 80))
+  expect not is_allowed_in(before, :admin, state => state.rolls.put("R1", forward(0, 80)))
+  expect not is_allowed_in(before, :admin, state => {
+    _ = state.rolls.update("R1", roll => { roll.piece.winding = :backward })
+  })
+}
+
+test "an inspector posts and withdraws only their own faults" {
+  ivos = mill().faults.get(("C1", "f1")) else panic("the mill has that fault")
+  expect not is_allowed(:admin, state => state.faults.put(("C1", "f2"), ivos))
+  expect not is_allowed(:inspector, state => state.faults.remove(("C1", "f1")))
+  expect is_allowed(:manager, state => state.faults.remove(("C1", "f1")))
+
+  var before = mill()
+  before.faults.put(("C1", "f2"), Fault { ..ivos, inspector: "ann" })
+  expect is_allowed_in(before, :inspector, state => state.faults.remove(("C1", "f2")))
+}
+
 test "a fault is never edited" {
   expect is_allowed(:admin, state => state.faults.remove(("C1", "f1")))
   expect not is_allowed(:admin, state => {
@@ -86,7 +148,7 @@ test "a finished cloth that has faults keeps its lengths" {
 }
 
 fn may_add_fault(cloth: Str, end: Length) -> Bool {
-  fault = Fault { kind: "slub", span: Span { start: 0, end }, note: "", inspector: "ivo" }
+  fault = Fault { kind: "slub", span: Span { start: 0, end }, note: "", inspector: "ann" }
   is_allowed(:inspector, state => state.faults.insert((cloth, "f2"), fault))
 }
 
