@@ -11,10 +11,10 @@ import ./geometry { Span }
 import ./grading { Grade }
 import ./paging { Page, PageSize }
 import ./repeats { Repeat, RepeatRule, Sighting }
-import ./scoring { Flaw, PenaltyTable }
+import ./scoring { Flaw, most_points, PenaltyTable }
 import ./standard { Standard }
 import ./state { database, Fault, Roll, State }
-import ./units { Label }
+import ./units { Label, meter }
 
 pub fn add_routes(edit router: http.Router<Text>) {
   router.read("GET /reports/rolls", list_grades)
@@ -28,15 +28,28 @@ data Scored { id: Text, fault: Fault, points: Int }
 // Scores what's within `span` as if the rest of the cloth didn't exist. It takes no winding, so
 // reversing a roll can't change the result.
 fn score(state: State, cloth: Str, span: Span, table: PenaltyTable) -> List<Scored> {
+  proved require identical(table, state.standard().penalties)
+  claim result.sum(it => it.points) <= most_points(span, table)
+
   var scored = List<Scored>(), flaws = List<Flaw>()
   for row in state.faults.all().under(cloth) {
+    invariant scored.size == flaws.size
+    invariant every flaw in flaws { span.start <= flaw.span.start and flaw.span.end <= span.end }
+
     fault = row.value()
     part = fault.span.overlap(span) else continue
     flaws.push(Flaw { kind: fault.kind, span: part })
     scored.push(Scored { id: row.key().1, fault, points: 0 })
   }
 
-  for charge in scoring.charges(flaws, table) { scored[charge.flaw].points += charge.points }
+  points = scoring.points_by_flaw(flaws, span, table)
+  for index in 0..scored.size {
+    invariant scored.size == points.size
+      and scored[..index].sum(it => it.points) == points[..index].sum()
+
+    scored[index].points = points[index]
+  }
+
   scored
 }
 
@@ -51,6 +64,8 @@ data RollGrade is Json {
 }
 
 fn graded(state: State, id: Str, roll: Roll, scored: [Scored], standard: Standard) -> RollGrade {
+  proved require identical(standard, state.standard())
+
   points = scored.sum(it => it.points)
   length_mm = roll.piece.length()
   RollGrade {
@@ -64,16 +79,23 @@ fn graded(state: State, id: Str, roll: Roll, scored: [Scored], standard: Standar
   }
 }
 
+fn roll_grade(state: State, id: Str, roll: Roll) -> RollGrade {
+  claim result.length_mm == roll.piece.span.end - roll.piece.span.start
+  claim result.points <= most_points(roll.piece.span, state.standard().penalties)
+  claim result.grade == state.standard().grade_limits.grade(result.points, result.length_mm)
+
+  standard = state.standard()
+  graded(state, id, roll, score(state, roll.cloth, roll.piece.span, standard.penalties), standard)
+}
+
 data WantedRolls is http.Query { loom: Label? = none, cursor: Text = "", limit: PageSize = 50 }
 
 fn list_grades(_: Staff<Text>, request: Request, wanted: WantedRolls) -> Page<RollGrade> {
   database.read(request, state => {
-    standard = state.standard()
     page = state.rolls.all().page(wanted.cursor, wanted.limit, (id, roll) => {
       if roll.is_cut() { return none }
       if wanted.loom is some(loom) and state.loom_of(roll) != loom { return none }
-      scored = score(state, roll.cloth, roll.piece.span, standard.penalties)
-      graded(state, id, roll, scored, standard)
+      roll_grade(state, id, roll)
     })
 
     Page { items: page.items, next: page.next }
@@ -111,6 +133,9 @@ fn show_roll_report(_: Staff<Text>, request: Request, id: Label) -> RollReport {
 }
 
 fn roll_report(state: State, id: Str, roll: Roll) -> RollReport {
+  claim result.grade.value == roll_grade(state, id, roll)
+  claim result.faults.sum(it => it.points) == result.grade.value.points
+
   standard = state.standard()
   scored = score(state, roll.cloth, roll.piece.span, standard.penalties)
   on_this_roll = Set.of(scored.map(it => it.id))
@@ -194,24 +219,32 @@ data LoomTotal {
 
 LoomTotal is Json { writes_null = true }
 
+// The last meter of each cloth may be as short as 1 mm.
+spec fn LoomTotal.is_within(self, cap: Int) -> Bool {
+  @points * meter <= cap * (@finished_mm + @cloths * (meter - 1))
+}
+
 fn list_loom_totals(_: Staff<Text>, request: Request, wanted: WantedTotals) -> Page<LoomTotal> {
   database.read(request, state => {
-    table = state.standard().penalties
     page = state.looms.all()
-      .page(wanted.cursor, wanted.limit, (loom, _) => { loom_total(state, loom, wanted, table) })
-
+      .page(wanted.cursor, wanted.limit, (loom, _) => loom_total(state, loom, wanted))
     Page { items: page.items, next: page.next }
   })
 }
 
 // Each cloth is scored whole, so a loom isn't charged twice for a fault that was cut in two.
-fn loom_total(state: State, loom: Str, wanted: WantedTotals, table: PenaltyTable) -> LoomTotal {
+fn loom_total(state: State, loom: Str, wanted: WantedTotals) -> LoomTotal {
+  claim result.is_within(state.standard().penalties.cap_per_meter)
+
+  table = state.standard().penalties
   var period = state.cloths.all_by(it => it.started).under(loom)
   if wanted.from is some(time) { period = period.from((loom, time)) }
   if wanted.before is some(time) { period = period.before((loom, time)) }
 
   var total = LoomTotal { loom }
   for row in take period {
+    invariant total.is_within(table.cap_per_meter)
+
     shrinkage = row.value().shrinkage() else continue
     scored = score(state, row.key(), Span { start: 0, end: shrinkage.finished_mm }, table)
     total.cloths += 1

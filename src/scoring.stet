@@ -58,6 +58,55 @@ pub data Flaw { kind: FaultKind, span: Span }
 // Points for one meter or less of a flaw, placed where that part begins. `flaw` is its index.
 pub data Penalty { flaw: Size, at: Position, points: Points }
 
+// Returns the points that each flaw is charged. All of them lie within `stretch`.
+pub fn points_by_flaw(flaws: [Flaw], stretch: Span, table: PenaltyTable) -> List<Int> {
+  proved require every flaw in flaws {
+    stretch.start <= flaw.span.start and flaw.span.end <= stretch.end
+  }
+
+  claim result.size == flaws.size
+  claim every index, points in result { points == points_for(charges(flaws, table), index) }
+  claim 0 <= result.sum() <= most_points(stretch, table)
+
+  charged = charges(flaws, table)
+  var points = List.filled(flaws.size, 0)
+  for done, charge in charged {
+    invariant points.size == flaws.size and points.sum() == charged[..done].sum(it => it.points)
+    invariant every index, sum in points { sum == points_for(charged[..done], index) }
+
+    points[charge.flaw] += charge.points
+  }
+
+  proof meters_add_up(charged, stretch.start, stretch.length().ceil_div(meter), table.cap_per_meter)
+  points
+}
+
+// The cap for each meter of a stretch, or part of one.
+pub spec fn most_points(stretch: Span, table: PenaltyTable) -> Int {
+  table.cap_per_meter * (stretch.end - stretch.start).ceil_div(meter)
+}
+
+pub spec fn points_for(penalties: [Penalty], flaw: Int) -> Int {
+  penalties.sum(penalty => if penalty.flaw == flaw { penalty.points } else { 0 })
+}
+
+spec fn points_between(penalties: [Penalty], start: Int, end: Int) -> Int {
+  penalties.sum(penalty => if start <= penalty.at < end { penalty.points } else { 0 })
+}
+
+// A stretch of several meters holds at most that many caps.
+proof fn meters_add_up(penalties: [Penalty], start: Position, meters: Int, cap: Int) {
+  require 0 <= meters <= 10_000, every at: Int { points_in_meter(penalties, at) <= cap }
+  claim points_between(penalties, start, start + meters * meter) <= cap * meters
+
+  if meters > 0 {
+    meters_add_up(penalties, start, meters - 1, cap)
+    last = start + (meters - 1) * meter
+    prove points_between(penalties, start, last + meter)
+      == points_between(penalties, start, last) + points_in_meter(penalties, last)
+  }
+}
+
 // Returns what's charged for each meter of each flaw, in the order that they were woven.
 pub fn charges(flaws: [Flaw], table: PenaltyTable) -> List<Penalty> {
   claim every start: Int { points_in_meter(result, start) <= table.cap_per_meter }
@@ -65,7 +114,7 @@ pub fn charges(flaws: [Flaw], table: PenaltyTable) -> List<Penalty> {
 
   // Nothing is overcharged, and only a full meter lets a fault off any of its points.
   claim every charge in result {
-    charge.flaw < flaws.size and {
+    charge.flaw < flaws.size and flaws[charge.flaw].span.covers(charge.at) and {
       due = due_at(flaws[charge.flaw], charge.at, table)
       is_full = points_in_meter(result, charge.at - meter + 1) == table.cap_per_meter
       charge.points == due or (charge.points < due and is_full)
@@ -106,14 +155,18 @@ pub spec fn due_at(flaw: Flaw, at: Position, table: PenaltyTable) -> Int {
 fn penalties_due(flaws: [Flaw], table: PenaltyTable) -> List<Penalty> {
   claim has_each_meter_once(result, flaws)
   claim every it in result {
-    it.flaw < flaws.size and it.points == due_at(flaws[it.flaw], it.at, table)
+    it.flaw < flaws.size
+      and flaws[it.flaw].span.covers(it.at)
+      and it.points == due_at(flaws[it.flaw], it.at, table)
   }
 
   var due = List<Penalty>()
   for index, flaw in flaws {
     invariant has_each_meter_once(due, flaws[..index])
     invariant every it in due {
-      it.flaw < index and it.points == due_at(flaws[it.flaw], it.at, table)
+      it.flaw < index
+        and flaws[it.flaw].span.covers(it.at)
+        and it.points == due_at(flaws[it.flaw], it.at, table)
     }
 
     bands = table.bands_by_kind.get(flaw.kind) else table.bands
@@ -126,7 +179,9 @@ fn penalties_due(flaws: [Flaw], table: PenaltyTable) -> List<Penalty> {
       }
 
       invariant every it in due {
-        it.flaw <= index and it.points == due_at(flaws[it.flaw], it.at, table)
+        it.flaw <= index
+          and flaws[it.flaw].span.covers(it.at)
+          and it.points == due_at(flaws[it.flaw], it.at, table)
       }
 
       due.push(Penalty {

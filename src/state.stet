@@ -93,7 +93,12 @@ pub type State {
 pub State is store.Tables
 
 pub fn State.standard(self) -> Standard { @standards.get("mill") else standard.initial() }
-pub fn State.set_standard(edit self, take new: Standard) { @standards.put("mill", new) }
+
+pub fn State.set_standard(edit self, take new: Standard) {
+  claim identical(@standard(), old new)
+
+  @standards.put("mill", new)
+}
 
 pub fn State.loom_of(self, roll: Roll) -> Text {
   @cloths.get(roll.cloth)?.loom else panic("a cloth is never removed")
