@@ -26,6 +26,8 @@ pub data Cause { id: Text, event: Event, distance_mm: Int }
 // Returns the nearest event of each kind that's within reach of where a fault begins, nearest
 // first. A loom is often stopped to change its yarn, and then the stop shouldn't hide the change.
 pub fn LoomLog.causes(self, woven_at: Position, reach_mm: Position) -> List<Cause> {
+  claim every cause in result { cause.distance_mm <= reach_mm }
+
   found = @tracks.filter_map(track => {
     index = try nearest(track.places, woven_at, reach_mm)
     distance_mm = (track.places[index] - woven_at).abs()

@@ -23,6 +23,43 @@ spec fn is_one_turn_later(a: Sighting, b: Sighting, circumference: Int, percent:
     and circumference * (100 - percent) <= (b.at - a.at) * 100 <= circumference * (100 + percent)
 }
 
+pub spec fn Repeat.is_evenly_spaced(self, rule: RepeatRule) -> Bool {
+  @sightings.size >= rule.min_occurrences and every i in 1..@sightings.size {
+    is_one_turn_later(
+      @sightings[i - 1],
+      @sightings[i],
+      @roller.circumference_mm,
+      rule.tolerance_percent,
+    )
+  }
+}
+
+// The average gap, rounded down.
+pub fn Repeat.spacing(self) -> Int {
+  require @sightings.size >= 2
+  claim every rule: RepeatRule {
+    size = @roller.circumference_mm
+    if @is_evenly_spaced(rule) { (result - size).abs() * 100 <= size * rule.tolerance_percent }
+  } by {
+    gaps_add_up(self, rule, @sightings.size - 1)
+  }
+
+  gaps = @sightings.size - 1
+  (@sightings[gaps].at - @sightings[0].at) / gaps
+}
+
+proof fn gaps_add_up(repeat: Repeat, rule: RepeatRule, gaps: Int) {
+  require repeat.is_evenly_spaced(rule), 0 <= gaps < repeat.sightings.size
+
+  spec size = repeat.roller.circumference_mm
+  spec slack = size * rule.tolerance_percent / 100
+  claim gaps * (size - slack)
+    <= repeat.sightings[gaps].at - repeat.sightings[0].at
+    <= gaps * (size + slack)
+
+  if gaps > 0 { gaps_add_up(repeat, rule, gaps - 1) }
+}
+
 // Rollers of nearly the same size each get a repeat, since the cloth can't say which it was.
 pub fn find(sightings: [Sighting], rollers: [Roller], rule: RepeatRule) -> List<Repeat> {
   claim every repeat in result { is_genuine(repeat, sightings, rollers, rule) }
@@ -53,14 +90,9 @@ spec fn is_genuine(
   rollers: [Roller],
   rule: RepeatRule,
 ) -> Bool {
-  seen = repeat.sightings
-  size = repeat.roller.circumference_mm
   rollers.has(repeat.roller)
-    and seen.size >= rule.min_occurrences
-    and (every sighting in seen { sightings.has(sighting) })
-    and every i in 1..seen.size {
-      is_one_turn_later(seen[i - 1], seen[i], size, rule.tolerance_percent)
-    }
+    and (every sighting in repeat.sightings { sightings.has(sighting) })
+    and repeat.is_evenly_spaced(rule)
 }
 
 spec fn is_run(run: [Size], in_order: [Sighting], circumference: Int, percent: Int) -> Bool {

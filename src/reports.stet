@@ -122,6 +122,11 @@ data RepeatView is Json {
   woven_to_mm: Int,
 }
 
+spec fn RepeatView.follows(self, rule: RepeatRule) -> Bool {
+  @occurrences >= rule.min_occurrences
+    and (@spacing_mm - @circumference_mm).abs() * 100 <= @circumference_mm * rule.tolerance_percent
+}
+
 data RollReport is Json {
   grade: Flat<RollGrade>,
   faults: List<FaultReport>,
@@ -135,6 +140,10 @@ fn show_roll_report(_: Staff<Text>, request: Request, id: Label) -> RollReport {
 fn roll_report(state: State, id: Str, roll: Roll) -> RollReport {
   claim result.grade.value == roll_grade(state, id, roll)
   claim result.faults.sum(it => it.points) == result.grade.value.points
+  claim every repeat in result.repeats { repeat.follows(state.standard().repeats) }
+  claim every fault in result.faults {
+    every cause in fault.likely_events { cause.distance_mm <= state.standard().event_reach_mm }
+  }
 
   standard = state.standard()
   scored = score(state, roll.cloth, roll.piece.span, standard.penalties)
@@ -171,6 +180,8 @@ fn roll_report(state: State, id: Str, roll: Roll) -> RollReport {
 
 // This searches the whole cloth that the roll came from, so that a cut can't hide a repeat.
 fn repeats_in_cloth(state: State, roll: Roll, rule: RepeatRule) -> List<Repeat> {
+  claim every repeat in result { repeat.is_evenly_spaced(rule) }
+
   shrinkage = state.shrinkage_of(roll)
   sightings = state.faults.all().under(roll.cloth).map(row => {
     fault = row.value()
@@ -187,6 +198,10 @@ fn cause_view(cause: Cause) -> EventCause {
 }
 
 fn repeat_view(repeat: Repeat) -> RepeatView {
+  claim every rule: RepeatRule {
+    if repeat.is_evenly_spaced(rule) { result.follows(rule) }
+  }
+
   occurrences = repeat.sightings.size
   (first, last) = (repeat.sightings[0], repeat.sightings[occurrences - 1])
   RepeatView {
@@ -194,7 +209,7 @@ fn repeat_view(repeat: Repeat) -> RepeatView {
     circumference_mm: repeat.roller.circumference_mm,
     kind: first.kind,
     occurrences,
-    spacing_mm: (last.at - first.at) / (occurrences - 1),
+    spacing_mm: repeat.spacing(),
     woven_from_mm: first.at,
     woven_to_mm: last.at,
   }
