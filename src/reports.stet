@@ -7,7 +7,7 @@ import server/verbs { Verbs }
 import ./causes { Cause, LoomLog }
 import ./cloths { EventView }
 import ./faults { FaultView }
-import ./geometry { Span }
+import ./geometry { Span, Winding }
 import ./grading { Grade }
 import ./paging { Page, PageSize }
 import ./repeats { Repeat, RepeatRule, Sighting }
@@ -124,6 +124,20 @@ fn roll_grade(state: State, id: Str, roll: Roll) -> RollGrade {
 
   standard = state.standard()
   graded(state, id, roll, score(state, roll.cloth, roll.piece.span, standard.penalties), standard)
+}
+
+// `State.rules` has the other half of this and of `totals_ignore_rolls`: a change that cuts or
+// rewinds a roll changes nothing but rolls.
+pub proof fn grade_ignores_winding(
+  before: State,
+  after: State,
+  id: Str,
+  roll: Roll,
+  winding: Winding,
+) {
+  require after.differs_only_in_rolls(before), before.cloths.has(roll.cloth)
+  claim roll_grade(after, id, Roll { ..roll, piece: roll.piece.wound(winding) })
+    == roll_grade(before, id, roll)
 }
 
 data WantedRolls is http.Query { loom: Label? = none, cursor: Text = "", limit: PageSize = 50 }
@@ -300,6 +314,10 @@ fn loom_total(state: State, loom: Str, wanted: WantedTotals) -> LoomTotal {
 
     shrinkage = row.value().shrinkage() else continue
     scored = score(state, row.key(), Span { start: 0, end: shrinkage.finished_mm }, table)
+
+    // Without this step, the proof of the invariant is slow.
+    prove scored.sum(it => it.points) * meter
+      <= table.cap_per_meter * (shrinkage.finished_mm + meter - 1)
     total.cloths += 1
     total.finished_mm += shrinkage.finished_mm
     total.faults += scored.size
@@ -311,4 +329,9 @@ fn loom_total(state: State, loom: Str, wanted: WantedTotals) -> LoomTotal {
   }
 
   total
+}
+
+pub proof fn totals_ignore_rolls(before: State, after: State, loom: Str, wanted: WantedTotals) {
+  require after.differs_only_in_rolls(before)
+  claim loom_total(after, loom, wanted) == loom_total(before, loom, wanted)
 }

@@ -108,6 +108,10 @@ pub fn State.shrinkage_of(self, roll: Roll) -> Shrinkage {
   @cloths.get(roll.cloth)?.shrinkage() else panic("only a finished cloth has rolls")
 }
 
+pub spec fn State.differs_only_in_rolls(self, other: State) -> Bool {
+  identical(self, State { ..other, rolls: @rolls })
+}
+
 spec fn State.has_rolls_within_cloths(self) -> Bool {
   every id: Text {
     if @rolls.row(id) is some(roll) {
@@ -207,6 +211,17 @@ pub State is saved_state.Stored {
     kept_cut_in_two =
       tx.keeps_rule("a roll is cut once, into two parts that make it up", cut_in_two)
     proved require kept_cut_in_two
+
+    is_rest_unchanged = cloths.all_changes(before.cloths, (_, _, _) => false)
+      and faults.all_changes(before.faults, (_, _, _) => false)
+      and standards.all_changes(before.standards, (_, _, _) => false)
+    only_rolls = rolls.all_changes(
+      before.rolls,
+      (_, was, now) => was is none or now is none or is_rest_unchanged,
+    )
+    kept_only_rolls =
+      tx.keeps_rule("a cut or a rewinding changes no cloth, fault or standard", only_rolls)
+    proved require kept_only_rolls
 
     events_stay = events.all_changes(before.events, (_, was, _) => was is none or is_manager)
     kept_events_stay = tx.keeps_rule("only a manager strikes out an event", events_stay)

@@ -116,6 +116,21 @@ test "a roll that has been cut is neither rewound nor put back together" {
   })
 }
 
+fn may_rewind_and(make_edit: fn(edit State)) -> Bool {
+  is_allowed(:admin, state => {
+    _ = state.rolls.update("R1", roll => { roll.piece.winding = :backward })
+    make_edit(edit state)
+  })
+}
+
+test "a cut or a rewinding changes no cloth, fault or standard" {
+  finished: Stage = :finished(Shrinkage { woven_mm: 100, finished_mm: 80 })
+  expect may_rewind_and(_ => {})
+  expect not may_rewind_and(state => state.faults.remove(("C1", "f1")))
+  expect not may_rewind_and(state => state.set_standard(standard.initial()))
+  expect not may_rewind_and(state => _ = state.cloths.update("C2", it => { it.stage = finished }))
+}
+
 test "an inspector posts and withdraws only their own faults" {
   ivos = mill().faults.get(("C1", "f1")) else panic("the mill has that fault")
   expect not is_allowed(:admin, state => state.faults.put(("C1", "f2"), ivos))
