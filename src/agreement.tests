@@ -2,7 +2,7 @@
 // the plain model says.
 import json { Json }
 import random { Rng }
-import server/scenarios { kill, Reply, start, TestClient }
+import server/scenarios { kill, power_loss, Reply, start, TestClient }
 import ./plain_mill {
   Band, Cloth, Event, Fault, Grade, Limits, Penalties, RepeatRule, Roll, Run, Standard, Total,
 }
@@ -193,7 +193,7 @@ fn Day.take_step(edit self) {
     6..=7 => @set_standard()
     8 => @withdraw_fault(cloth, index)
     9 => {
-      kill()
+      if @rng.chance(0.5) { kill() } else { power_loss() }
       start([])
     }
     10..=14 => @post_event(cloth)

@@ -80,3 +80,21 @@ test "a fault is withdrawn by its inspector or a manager, and only then can fini
     expect mill.inspector.delete("/cloths/C1/finishing").status() == 204
   })
 }
+
+test "when a fault arrives as its cloth's finishing is undone, only one is accepted" {
+  with_server(() => {
+    mill = open_mill()
+    finished_cloth(mill, "C1", "R1")
+    statuses = simulate(
+      only: [],
+      () => tasks.all(
+        () => mill.inspector.post("/rolls/R1/faults", fault_at("slub", 5, 1)).status(),
+        () => mill.manager.delete("/cloths/C1/finishing").status(),
+      ),
+    )
+
+    expect statuses == (201, 409) or statuses == (404, 204)
+    expect mill.manager.get("/reports/looms").int_at("items.0.faults")
+      == if statuses.0 == 201 { 1 } else { 0 }
+  })
+}

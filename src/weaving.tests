@@ -1,4 +1,5 @@
-import server/scenarios
+import tasks
+import server/scenarios { TestClient }
 import ./scenes { loom_with_key, Mill, open_mill, with_server }
 
 with scenarios
@@ -52,5 +53,47 @@ test "a cloth can't end before an event, until a manager strikes that out" {
     expect inspector.delete("/cloths/C1/events/{wild}").status() == 403
     expect manager.delete("/cloths/C1/events/{wild}").status() == 204
     expect loom.put("/cloths/C1/woven", `{"woven_mm":1000}`).status() == 200
+  })
+}
+
+test "when a length and an event past it arrive together, only one is accepted" {
+  with_server(() => {
+    Mill { loom, .. } = open_mill()
+    _ = loom.post("/cloths", `{"id":"C1"}`)
+    statuses = simulate(
+      only: [],
+      () => tasks.all(
+        () => loom.put("/cloths/C1/woven", `{"woven_mm":1000}`).status(),
+        () => loom.post("/cloths/C1/events", `{"kind":"stop","at_mm":1001}`).status(),
+      ),
+    )
+
+    expect statuses == (200, 422) or statuses == (409, 201)
+  })
+}
+
+// The looms use the same idempotency key, as machines that count their requests would.
+fn post_stop(loom: TestClient, cloth: Int) -> scenarios.Reply {
+  loom.with_header("idempotency-key", "1")
+    .post("/cloths/C{cloth}/events", `{"kind":"stop","at_mm":5}`)
+}
+
+test "whatever fails, each loom's acknowledged event is kept, and a retry doesn't post it twice" {
+  set_time_limit(5m)
+  with_server(() => {
+    mill = open_mill()
+    looms = [mill.loom, loom_with_key(mill.manager, "L2")]
+    for i, loom in looms {
+      _ = loom.post("/cloths", json.object().put("id", "C{i}").finish())
+    }
+
+    replies = simulate(() => tasks.map_index(2, i => post_stop(looms[i], i)))
+
+    for i, reply in replies {
+      saved = mill.inspector.get("/cloths/C{i}/events")
+      if reply.end is :status(201) { expect saved.contains(reply.text_at("id")) }
+      expect post_stop(looms[i], i).status() == 201
+      expect mill.inspector.get("/cloths/C{i}/events").int_at("items.size") == 1
+    }
   })
 }
