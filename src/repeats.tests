@@ -48,6 +48,21 @@ test "a roller of twice the size isn't blamed, but one of nearly the same size i
   expect found(marks, [600]).map(it => it.0) == [600]
 }
 
+test "a smaller roller accounts for a fault only if it's under two thirds the size" {
+  marks = seen("oil", List.filled_by(21, i => i * 100))
+  expect found(marks, [400, 600]).map(it => it.0).has(600)
+  expect not found(marks, [399, 600]).map(it => it.0).has(600)
+
+  // The roller in between is named, and doesn't take the smallest one's place.
+  expect Set.of(found(marks, [300, 400, 500]).map(it => it.0)) == Set.of([300, 400])
+}
+
+test "a larger roller's repeat may share a fault with a smaller one's, if it has enough others" {
+  places: List<Position> = [0, 300, 600, 900, 1_900, 2_900, 3_900]
+  expect found(seen("oil", places), [300, 1_000]).map(it => it.0) == [300]
+  expect found(seen("oil", places + [4_900]), [300, 1_000]).map(it => it.0) == [300, 1_000]
+}
+
 type Slot = Int where 0 <= it < 40
 
 // The longest run from `at` on, for a roller of 50 mm and a tolerance of 10%.

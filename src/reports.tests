@@ -1,3 +1,4 @@
+import json
 import server/scenarios { day, move_clock }
 import ./scenes { cut_at, fault_at, finished_cloth, loom_with_key, Mill, open_mill, with_server }
 
@@ -204,6 +205,25 @@ test "a roller's marks are recognized through shrinkage, and across rolls that a
   })
 }
 
+test "a report names each of the loom's rollers that fits" {
+  with_server(() => {
+    mill = open_mill()
+    finished_cloth(mill, "C1", "R1")
+    rollers = [("beam", 900), ("guide", 505), ("take-up", 500)].map(((name, size)) => {
+      json.object().put("name", name).put("circumference_mm", size).finish()
+    })
+
+    _ = mill.manager.put("/looms/L1", "\{\"rollers\":[{rollers.join(",")}]}")
+    for at in [0, 400, 800, 1_200] {
+      _ = mill.inspector.post("/rolls/R1/faults", fault_at("oil", at, 1))
+    }
+
+    report = mill.manager.get("/reports/rolls/R1")
+    expect report.json_at("faults.0.likely_rollers") == `["take-up","guide"]`
+    expect [0, 1].map(i => report.text_at("repeats.{i}.roller")) == ["take-up", "guide"]
+  })
+}
+
 test "a loom's total stays the same however its cloth is cut and wound" {
   with_server(() => {
     mill = open_mill()
@@ -242,5 +262,15 @@ test "a loom's total adds up its own finished cloths from the period" {
     ] {
       expect mill.manager.get("/reports/looms?{query}").int_at("items.0.points") == points
     }
+  })
+}
+
+test "a cloth that's started just as one period ends counts in the next, and only there" {
+  with_server(() => {
+    mill = open_mill()
+    finished_cloth(mill, "C1", "R1")
+    time = mill.manager.get("/cloths/C1").text_at("started_at")
+    expect mill.manager.get("/reports/looms?before={time}").int_at("items.0.cloths") == 0
+    expect mill.manager.get("/reports/looms?from={time}").int_at("items.0.cloths") == 1
   })
 }
