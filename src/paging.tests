@@ -1,0 +1,52 @@
+import json
+import server/scenarios { TestClient }
+import ./scenes { cut_at, fault_at, finished_cloth, loom_with_key, Mill, open_mill, with_server }
+
+with scenarios
+
+// Returns the JSON of each item in a list. `path` ends where another parameter can follow.
+fn items_in_pages_of(limit: Int, client: TestClient, path: Str) -> List<Text> {
+  var items = List<Text>(), cursor = ""
+  for _ in 0..20 {
+    page = client.get("{path}limit={limit}&cursor={cursor}")
+    expect page.int_at("items.size") <= limit
+    for i in 0..page.int_at("items.size") { items.push(page.json_at("items.{i}")) }
+    if page.json_at("next") == "null" { return items }
+    cursor = page.text_at("next")
+  }
+
+  panic("the pages never end")
+}
+
+// The lists of rolls and faults skip rows: R1 is cut, Q is another loom's, and S has half the
+// faults.
+test "paging through a list gives each of its items once" {
+  with_server(() => {
+    mill = open_mill()
+    finished_cloth(mill, "C1", "R1")
+    finished_cloth(Mill { ..mill, loom: loom_with_key(mill.manager, "L2") }, "C2", "Q")
+    _ = mill.inspector.post("/rolls/R1/cut", cut_at(100, "A", "S"))
+    for at in [0, 200, 1, 201] {
+      _ = mill.inspector.post("/rolls/R1/faults", fault_at("slub", at, 1))
+      _ = mill.loom.post(
+        "/cloths/C1/events",
+        json.object().put("kind", "stop").put("at_mm", at % 2).finish(),
+      )
+    }
+
+    for (path, count) in [
+      ("/people?", 3),
+      ("/looms?", 2),
+      ("/cloths?", 2),
+      ("/cloths/C1/events?", 4),
+      ("/cloths/C1/rolls?", 2),
+      ("/rolls/S/faults?", 2),
+      ("/reports/rolls?", 3),
+      ("/reports/rolls?loom=L1&", 2),
+      ("/reports/looms?", 2),
+    ] {
+      whole = items_in_pages_of(200, mill.manager, path)
+      expect whole.size == count and items_in_pages_of(1, mill.manager, path) == whole
+    }
+  })
+}
