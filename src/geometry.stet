@@ -39,7 +39,12 @@ pub Winding is Json
 // The part of a cloth that's on a roll. `span` is on the finished scale.
 pub data Piece { span: Span, winding: Winding }
 
-pub fn Piece.length(self) -> Length { @span.length() }
+pub fn Piece.length(self) -> Length {
+  // The claims below and their code both call this, so only this one would notice a mistake in it.
+  claim result == @span.end - @span.start
+
+  @span.length()
+}
 
 // Which millimeter of the finished cloth is at this millimeter of the roll. The claims below are
 // all in terms of this.
