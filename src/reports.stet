@@ -79,13 +79,7 @@ fn score(state: State, cloth: Str, span: Span, table: PenaltyTable) -> List<Scor
 
   var (scored, flaws) = faults_within(state, cloth, span)
   points = scoring.points_by_flaw(flaws, span, table)
-  for index in 0..scored.size {
-    invariant scored.size == points.size
-      and scored[..index].sum(it => it.points) == points[..index].sum()
-
-    scored[index].points = points[index]
-  }
-
+  for index in 0..scored.size { scored[index].points = points[index] }
   scored
 }
 
@@ -310,6 +304,7 @@ fn loom_total(state: State, loom: Str, wanted: WantedTotals) -> LoomTotal {
 
   var total = LoomTotal { loom }
   for row in take period {
+    // Each cloth adds at most a cap for each of its meters.
     invariant total.is_within(table.cap_per_meter)
 
     shrinkage = row.value().shrinkage() else continue

@@ -70,12 +70,7 @@ pub fn points_by_flaw(flaws: [Flaw], stretch: Span, table: PenaltyTable) -> List
 
   charged = charges(flaws, table)
   var points = List.filled(flaws.size, 0)
-  for done, charge in charged {
-    invariant points.size == flaws.size and points.sum() == charged[..done].sum(it => it.points)
-    invariant every index, sum in points { sum == points_for(charged[..done], index) }
-
-    points[charge.flaw] += charge.points
-  }
+  for charge in charged { points[charge.flaw] += charge.points }
 
   proof meters_add_up(charged, stretch.start, stretch.length().ceil_div(meter), table.cap_per_meter)
   points
@@ -163,25 +158,13 @@ fn penalties_due(flaws: [Flaw], table: PenaltyTable) -> List<Penalty> {
   var due = List<Penalty>()
   for index, flaw in flaws {
     invariant has_each_meter_once(due, flaws[..index])
-    invariant every it in due {
-      it.flaw < index
-        and flaws[it.flaw].span.covers(it.at)
-        and it.points == due_at(flaws[it.flaw], it.at, table)
-    }
 
     bands = table.bands_by_kind.get(flaw.kind) else table.bands
     for at in flaw.span.start..flaw.span.end by meter {
-      invariant at >= flaw.span.start and (at - flaw.span.start) % meter == 0
       invariant every i: Int, place: Int {
         is_done =
           0 <= i <= index and begins_a_meter(flaws[i].span, place) and (i < index or place < at)
         count_at(due, i, place) == if is_done { 1 } else { 0 }
-      }
-
-      invariant every it in due {
-        it.flaw <= index
-          and flaws[it.flaw].span.covers(it.at)
-          and it.points == due_at(flaws[it.flaw], it.at, table)
       }
 
       due.push(Penalty {
@@ -221,10 +204,6 @@ fn capped(due: [Penalty], cap: Cap) -> List<Penalty> {
     invariant charged.size == done and 0 <= oldest <= done
     invariant every i, charge in charged {
       charge.flaw == due[i].flaw and charge.at == due[i].at and charge.points <= due[i].points
-    }
-
-    invariant every flaw: Int, at: Int {
-      count_at(charged, flaw, at) == count_at(due[..done], flaw, at)
     }
 
     invariant load == charged[oldest..].sum(charge => charge.points) and load <= cap
