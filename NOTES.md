@@ -21,6 +21,7 @@
 6. Only a manager changes the mill's standard or its looms, and a loom writes only about its own
    cloth.
 7. Whatever the service has acknowledged is still there after a crash.
+8. Every report goes by the mill's standard as it is now.
 
 ## Other rules
 - A cloth can't be finished before its loom has posted its length, or be longer than it was woven.
@@ -33,10 +34,12 @@
 - A roll is graded on the faults posted so far, so one that nobody has inspected is of the first grade.
 - A roll is charged for whatever part of a fault is on it. A loom is charged for each finished cloth
   as if it were uncut, so its total can differ from the sum of its rolls.
-- Where faults share a cap, the one that was woven first is charged first.
+- Where faults share a cap, the one that was woven first is charged first, or at one place, the one
+  that was posted first.
+- A cloth that was started exactly at a period's `from` is in it, and one at its `before` isn't.
 - Points per 100 m are rounded up.
 - A fault's likely events are the nearest stop and the nearest yarn change within reach of where it
-  begins as woven, on either side.
+  begins as woven, on either side. Of two that are as near, it's the earlier.
 - A repeat is faults of one kind on consecutive turns of a roller, anywhere in one cloth. A missed turn
   ends it. The tolerance can be 1% to 10%.
 - Rollers of nearly the same size are all named. Faults that a roller under two thirds the size

@@ -89,21 +89,58 @@ rules, and the limits.
 
 ## What's proved
 
-- **The cap.** Wherever a meter of a roll starts, the faults that begin in it are charged whole
-  points that add up to no more than the cap. A long fault counts as beginning again at each meter.
-- **Nothing is let off, or overcharged.** Each meter of each fault is charged once, by its own kind's
-  bands, and nothing else is. It's charged in full unless the meter that ends there is at the cap.
-- **Faults stay put.** Cutting or reversing a roll leaves each of its millimeters at the same place in
-  the cloth, and converting to or from a roll's scale is exact. No route edits a stored fault,
-  the stretch of cloth that a stored roll stands for, or the lengths of a finished cloth that has faults.
-- **Shrinkage** is undone in proportion, rounding down, and never merges or reorders two places.
-- **Repeats are genuine.** Each has at least the mill's number of occurrences, which is 3 or more. They
-  are of one kind, and each gap is within the tolerance of the roller's circumference. That a repeat
-  which is there gets found is only tested.
-- **Grades** follow the limits exactly, with no error from rounding.
-- **Only a manager** changes the standard or a loom's rollers, or strikes out an event.
+About the reports:
 
-Those proofs are about the calculations and the stored rows, and trust the store and sign-in. That
-the routes give the calculations the right rows, and send what they return, is only tested. So are
-the likely events, the loom totals, who else may use each route, and that acknowledged writes survive
-crashes and disk faults. That a fault lies within its cloth is checked on every write.
+- **The cap.** Wherever a meter of a roll starts, the faults that begin in it are charged whole
+  points that add up to no more than the mill's cap. A long fault counts as beginning again at each
+  meter. No roll's points, and no loom's, come to more than the cap for each meter, where the part
+  of a meter that ends a roll or a cloth counts as one.
+- **Nothing is let off, or overcharged.** A roll is scored on just the stored faults that lie on it,
+  by the mill's own table. Each meter of each is charged once, by its own kind's bands, and in full
+  unless the meter that ends there is at the cap. Which of the faults that share a cap is charged
+  first is only tested. So is that a loom's total takes in all of its cloths from the period.
+- **Grades** follow the mill's own limits exactly, with no error from rounding. A roll's report has
+  the same grade as its line in the list, and its faults' points add up to its own.
+- **Reversing a roll keeps its grade,** and neither that nor a cut changes a loom's total.
+- **Repeats are genuine.** Each has at least the mill's number of occurrences, which is 3 or more. They
+  are of one kind, and each gap is within the mill's tolerance of the roller's circumference. That the
+  search is given the right faults and rollers, and finds a repeat which is there, is only tested.
+- **A likely event's distance** is within the mill's reach. That it's the right event, at that
+  distance, is only tested.
+
+About places in the cloth:
+
+- **Faults stay put.** Cutting or reversing a roll leaves each of its millimeters at the same place in
+  the cloth, and converting to or from a roll's scale is exact. No route edits a stored fault, the
+  stretch of cloth that a stored roll stands for, or the lengths of a finished cloth that has faults.
+- **A cut** stores two parts that together are the whole roll. Every roll and every new fault lies
+  within a finished cloth, and a cloth that has faults keeps its rolls. That a cut or a fault is
+  stored at the place that was sent is only tested.
+- **Shrinkage** is undone in proportion, rounding down, and never merges or reorders two places.
+
+About who may write, by any route:
+
+- **Only a manager** changes the standard or a loom's rollers, strikes out an event, or withdraws
+  someone else's fault.
+- **Only a cloth's own loom** starts it, gives its woven length or posts its events. Which loom a key
+  belongs to is checked on every call, and that check is only tested.
+
+Those proofs are about the calculations and the stored rows, and trust the store and sign-in. They say
+nothing about a request that's refused or that panics, so they don't show that a good one is accepted.
+
+## What's checked as it runs
+
+The rules on stored rows (`State.rules`) are also checked on every write, and a write that would break
+one saves nothing. There are two exceptions. That a loom's key changes no finishing, roll or fault is
+only checked. That a roll lies within its cloth is only proved, of a mill that began empty.
+
+## What's only tested
+
+- **That the routes accept good requests, and send the right answers.** src/agreement.tests sends drawn
+  cuts, rewindings, faults, events, rollers and standards through them. After each step it compares the
+  reports with a plain model, src/plain_mill.tests. Its looms have one roller each, so several rollers,
+  periods and paging have only examples.
+- **Who else may use each route,** including who issues keys and adds people.
+- **That no event lies past its cloth's end,** and the quotas.
+- **That acknowledged writes survive** crashes, power losses and disk faults, and that a retry with the
+  same idempotency key doesn't post twice.

@@ -121,7 +121,7 @@ fn roll_grade(state: State, id: Str, roll: Roll) -> RollGrade {
 }
 
 // `State.rules` has the other half of this and of `totals_ignore_rolls`: a change that cuts or
-// rewinds a roll changes nothing but rolls.
+// rewinds a roll changes no cloth, fault or standard.
 pub proof fn grade_ignores_winding(
   before: State,
   after: State,
