@@ -42,6 +42,21 @@ test "two marks on one roller are two repeats" {
     == [(500, [0, 500, 1_000, 1_500]), (500, [100, 600, 1_100, 1_600])]
 }
 
+test "a repeat is found though its faults could also follow those of a longer one" {
+  side_by_side = seen("oil", [0, 0, 500, 500, 1_000, 1_000, 1_500, 1_500])
+  expect found(side_by_side, [500])
+    == [(500, [0, 500, 1_000, 1_500]), (500, [0, 500, 1_000, 1_500])]
+
+  longer = seen("oil", List.filled_by(10, i => i * 1_000))
+  expect found(longer + seen("oil", [3_040, 4_025, 5_050, 6_050]), [1_000]).map(it => it.1.size)
+    == [10, 4]
+}
+
+test "a smaller roller's marks don't hide a larger one's that lie near them" {
+  marks = seen("oil", List.filled_by(9, i => i * 500)) + seen("oil", [2_025, 3_025, 4_025, 5_025])
+  expect found(marks, [500, 1_000]).map(it => it.0) == [500, 1_000]
+}
+
 test "a roller of twice the size isn't blamed, but one of nearly the same size is" {
   marks = seen("oil", [0, 300, 600, 900, 1_200, 1_500, 1_800, 2_400])
   expect found(marks, [600, 305, 300]).map(it => it.0) == [300, 305]
