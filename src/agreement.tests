@@ -267,7 +267,8 @@ fn blamed(report: Reply) -> Set<Text> {
 }
 
 // Runs may share faults, and NOTES.md doesn't say which of those is chosen. So each repeat has to
-// be a run, and the longest has to be reported. `whole` is the report of the cloth's first roll.
+// be a run, the longest has to be reported, and the faults that are left over mustn't make one.
+// `whole` is the report of the cloth's first roll.
 fn Day.check_repeats(self, cloth: Cloth, whole: Reply) {
   size = @circumferences[cloth.loom]
   runs = cloth.runs(size, @standard.repeats)
@@ -279,7 +280,11 @@ fn Day.check_repeats(self, cloth: Cloth, whole: Reply) {
   }
 
   expect repeats.map(it => it.occurrences).max() == runs.map(run => run.count).max()
-  expect repeats.sum(it => it.occurrences) == blamed(whole).size
+  in_repeats = blamed(whole)
+  expect repeats.sum(it => it.occurrences) == in_repeats.size
+
+  rest = Cloth { ..cloth, faults: cloth.faults.filter(fault => not in_repeats.has(fault.id)) }
+  expect rest.runs(size, @standard.repeats).is_empty()
 }
 
 // A cut neither hides a repeat nor makes one.

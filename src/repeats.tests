@@ -1,3 +1,5 @@
+import random
+
 const usual = RepeatRule { min_occurrences: 4, tolerance_percent: 3 }
 
 fn seen(kind: FaultKind, places: [Position]) -> List<Sighting> {
@@ -98,4 +100,69 @@ test "the longest run is always reported, if it's long enough" (slots: List<Slot
   rule = RepeatRule { min_occurrences: 3, tolerance_percent: 10 }
   reported = found(seen("oil", places), [50], rule).map(it => it.1.size).max() else 0
   expect reported == if longest >= 3 { longest } else { 0 }
+}
+
+// The most faults in a run that begins with `first` and goes on through `others`, which is toward
+// the cloth's end if `direction` is 1, and toward its start if that's -1.
+fn longest_run(first: Sighting, others: [Sighting], size: Int, direction: Int) -> Int {
+  var reached = Set.of([Int(first.at)]), count = 0
+  while not reached.is_empty() {
+    next = others.filter(it => {
+      it.kind == first.kind and reached.any(at => {
+        ((it.at - at) * direction - size).abs() * 100 <= size * usual.tolerance_percent
+      })
+    })
+
+    reached = Set.of(next.map(it => Int(it.at)))
+    count += 1
+  }
+
+  count
+}
+
+// The faults that are on any run that's long enough to be a repeat.
+fn on_a_run(sightings: [Sighting], size: Int) -> List<Sighting> {
+  sightings.filter(it => {
+    longest_run(it, sightings, size, -1) + longest_run(it, sightings, size, 1) - 1
+      >= usual.min_occurrences
+  })
+}
+
+// A few marks on rollers of these sizes. They lie close together, and each is measured a little
+// off.
+fn drawn_marks(seed: u64, sizes: [Length]) -> List<Sighting> {
+  var rng = random.new(seed), sightings = List<Sighting>()
+  for _ in 0..rng.between(1, 4) {
+    size = sizes[rng.below(sizes.size)]
+    kind: FaultKind = if rng.chance(0.9) { "oil" } else { "hole" }
+    start = 100 + rng.below(4) * 500 + rng.below(30)
+    for turn in 0..rng.between(3, 12) {
+      at = start + turn * size + rng.between(-7, 7)
+      sightings.push(Sighting { id: "{sightings.size}", kind, at })
+    }
+  }
+
+  sightings
+}
+
+const half_and_whole: List<Roller> = [
+  Roller { name: "half", circumference_mm: 500 },
+  Roller { name: "whole", circumference_mm: 1_000 },
+]
+
+fn blamed_on(name: Str, repeats: [Repeat]) -> List<Sighting> {
+  repeats.filter(repeat => repeat.roller.name == name).flat_map(repeat => repeat.sightings)
+}
+
+test "no repeat is left among the faults that nothing accounts for, and none is counted twice" (
+  seed: u64,
+) {
+  sightings = drawn_marks(seed, [500, 1_000])
+  repeats = find(sightings, half_and_whole, usual)
+  (by_half, by_whole) = (blamed_on("half", repeats), blamed_on("whole", repeats))
+  expect [by_half, by_whole].all(blamed => Set.of(blamed.map(it => it.id)).size == blamed.size)
+  expect on_a_run(sightings.filter(it => not by_half.has(it)), 500).is_empty()
+
+  explained = on_a_run(sightings, 500) + by_whole
+  expect on_a_run(sightings.filter(it => not explained.has(it)), 1_000).is_empty()
 }
