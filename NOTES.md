@@ -42,6 +42,8 @@
   begins as woven, on either side. Of two that are as near, it's the earlier.
 - A repeat is faults of one kind on consecutive turns of a roller, anywhere in one cloth. A missed turn
   ends it. The tolerance can be 1% to 10%.
+- Two marks on one roller are two repeats, even side by side, and no fault is in both. The longest run
+  is taken first, and then others until the faults that are left make none.
 - Rollers of nearly the same size are all named. Faults that a roller under two thirds the size
   accounts for don't count toward a larger one's repeat.
 - Nobody gives a role above their own, or removes someone whose role isn't below it. A removed

@@ -72,10 +72,13 @@ pub fn find(sightings: [Sighting], rollers: [Roller], rule: RepeatRule) -> List<
     invariant every repeat in repeats { is_genuine(repeat, sightings, rollers, rule) }
 
     size = roller.circumference_mm
-    for run in runs(in_order, size, rule) {
-      // Every other mark of a small roller also matches a roller that's twice its size.
-      echoes = run.count(i => blamed[i] is some(smaller) and smaller * 3 < size * 2)
-      if run.size - echoes < rule.min_occurrences { continue }
+
+    // Every other mark of a small roller also matches a roller that's twice its size.
+    standings = blamed.map(it => {
+      if it is some(smaller) and smaller * 3 < size * 2 { Standing.echo } else { Standing.free }
+    })
+
+    for run in runs(in_order, standings, size, rule) {
       for i in run { blamed[i] = blamed[i] else size }
       repeats.push(Repeat { roller, sightings: run.map(i => in_order[i]) })
     }
@@ -101,68 +104,131 @@ spec fn is_run(run: [Size], in_order: [Sighting], circumference: Int, percent: I
   }
 }
 
-// Returns the indexes of each run that's long enough, longest first. No sighting is in two.
-fn runs(in_order: [Sighting], circumference: Length, rule: RepeatRule) -> List<List<Size>> {
-  claim every run in result { is_run(run, in_order, circumference, rule.tolerance_percent) }
+// What a sighting is to one roller. An `echo` is accounted for by a smaller one, so it can be in a
+// run but doesn't count toward it. One that's `taken` is already in a run.
+type Standing = free | echo | taken
 
-  links = link_up(in_order, circumference, rule.tolerance_percent)
-  ends = List.filled_by(links.size, i => i).sorted_by(i => (-links[i].count, links[i].error))
-  var is_taken = List.filled(links.size, false), found = List<List<Size>>()
-  for end in ends {
-    var run = List<Size>(), next: Size? = end
-    while next is some(i) and not is_taken[i] {
-      invariant every index in run { index < links.size }
-      invariant every k in 1..run.size { links[run[k - 1]].previous == run[k] }
-      invariant run.is_empty() or links[run[run.size - 1]].previous == next
-
-      run.push(i)
-      next = links[i].previous
-    }
-
-    if run.size < rule.min_occurrences { continue }
-    for i in run { is_taken[i] = true }
-    found.push(run.reversed())
-  }
-
-  found
-}
-
-// The best run that ends at a sighting: the longest, and of those the one whose gaps are the least
-// off in all. Trying every predecessor keeps a stray fault from breaking a run in two.
-data Link { previous: Size?, count: Int, error: Int }
-
-spec fn is_linked(
-  link: Link,
-  i: Int,
+// Returns the indexes of runs that have enough free sightings, the best one first. No sighting is
+// in two, and those that are left over don't make another.
+fn runs(
   in_order: [Sighting],
-  circumference: Int,
-  percent: Int,
-) -> Bool {
-  if link.previous is some(j) {
-    j < i < in_order.size and is_one_turn_later(in_order[j], in_order[i], circumference, percent)
+  take standings: List<Standing>,
+  circumference: Length,
+  rule: RepeatRule,
+) -> List<List<Size>> {
+  claim every run in result {
+    run.size >= rule.min_occurrences
+      and is_run(run, in_order, circumference, rule.tolerance_percent)
+  }
+
+  // Taking a run leaves the links out of date. They're too slow to redo for each run, so a round
+  // takes all that they still lead to, which always includes the first.
+  percent = rule.tolerance_percent
+  var found = List<List<Size>>()
+  loop {
+    links = link_up(in_order, standings, circumference, percent)
+    ends = List.filled_by(links.size, i => i).filter(i => links[i].free >= rule.min_occurrences)
+    if ends.is_empty() { return found }
+
+    for end in ends.sorted_by(i => links[i].rank()) {
+      if standings[end] is :taken { continue }
+      run = run_up_to(end, links, in_order, standings, circumference, percent)
+      if run.count(i => standings[i] is :free) < rule.min_occurrences { continue }
+      for i in run { standings[i] = :taken }
+      found.push(run)
+    }
   }
 }
 
-fn link_up(in_order: [Sighting], circumference: Length, percent: Tolerance) -> List<Link> {
-  claim result.size == in_order.size
-  claim every i, link in result { is_linked(link, i, in_order, circumference, percent) }
+// Goes back from `end` a turn at a time, by the best sighting that hasn't been taken.
+fn run_up_to(
+  end: Size,
+  links: [Link],
+  in_order: [Sighting],
+  standings: [Standing],
+  circumference: Length,
+  percent: Tolerance,
+) -> List<Size> {
+  claim is_run(result, in_order, circumference, percent)
 
-  slack = circumference * percent / 100
-  var links = List<Link>(), oldest = 0
-  for i, sighting in in_order {
-    while oldest < i and sighting.at - in_order[oldest].at > circumference + slack { oldest += 1 }
-
-    var best = Link { previous: none, count: 1, error: 0 }
-    for j in oldest..i {
-      off_by = (sighting.at - in_order[j].at - circumference).abs()
-      if off_by > slack { break }  // This one and the rest are too close.
-      link = Link { previous: j, count: links[j].count + 1, error: links[j].error + off_by }
-      is_better = (-link.count, link.error) < (-best.count, best.error)
-      if is_better and in_order[j].kind == sighting.kind { best = link }
+  var run = List<Size>(), next: Size? = end
+  while next is some(i) {
+    invariant every index in run { index < in_order.size }
+    invariant every k in 1..run.size {
+      is_one_turn_later(in_order[run[k]], in_order[run[k - 1]], circumference, percent)
     }
 
-    links.push(best)
+    invariant if next is some(j) and run.last() is some(later) {
+      is_one_turn_later(in_order[j], in_order[later], circumference, percent)
+    }
+
+    run.push(i)
+    next = best_link(i, links, in_order, standings, circumference, percent).previous
+  }
+
+  run.reversed()
+}
+
+// A run that ends at some sighting. `count` is how many sightings it has, `free` is how many of
+// those are free, and `error` is how far off its gaps are in all.
+data Link { previous: Size? = none, free: Int = 0, count: Int = 0, error: Int = 0 }
+
+// The lower, the better.
+fn Link.rank(self) -> (Int, Int, Int) { (-@free, -@count, @error) }
+
+// Returns the best run that ends at each sighting.
+fn link_up(
+  in_order: [Sighting],
+  standings: [Standing],
+  circumference: Length,
+  percent: Tolerance,
+) -> List<Link> {
+  var links = List<Link>()
+  for i, standing in standings {
+    links.push(
+      if standing is :taken {
+        Link {}
+      } else {
+        best_link(i, links, in_order, standings, circumference, percent)
+      }
+    )
   }
 
   links
+}
+
+// Trying every predecessor keeps a stray fault from breaking a run in two.
+fn best_link(
+  i: Size,
+  links: [Link],
+  in_order: [Sighting],
+  standings: [Standing],
+  circumference: Length,
+  percent: Tolerance,
+) -> Link {
+  claim i < in_order.size
+  claim if result.previous is some(j) {
+    j < i and is_one_turn_later(in_order[j], in_order[i], circumference, percent)
+  }
+
+  sighting = in_order[i]
+  slack = circumference * percent / 100
+  oldest = in_order[..i].partition_point(it => sighting.at - it.at > circumference + slack)
+  free = if standings[i] is :free { 1 } else { 0 }
+  var best = Link { free, count: 1 }
+  for j in oldest..i {
+    off_by = (sighting.at - in_order[j].at - circumference).abs()
+    if off_by > slack { break }  // This one and the rest are too close.
+    if standings[j] is :taken { continue }
+    link = Link {
+      previous: j,
+      free: links[j].free + free,
+      count: links[j].count + 1,
+      error: links[j].error + off_by,
+    }
+
+    if link.rank() < best.rank() and in_order[j].kind == sighting.kind { best = link }
+  }
+
+  best
 }
