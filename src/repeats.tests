@@ -65,6 +65,12 @@ test "a roller of twice the size isn't blamed, but one of nearly the same size i
   expect found(marks, [600]).map(it => it.0) == [600]
 }
 
+test "two marks that lie close together don't get a roller of twice the size blamed" {
+  one = seen("oil", [103, 605, 1_096, 1_597, 2_096, 2_605, 3_102])
+  other = seen("oil", [108, 616, 1_112, 1_613, 2_107, 2_617, 3_108])
+  expect Set.of(found(one + other, [500, 1_000]).map(it => it.0)) == Set.of([500])
+}
+
 test "a smaller roller accounts for a fault only if it's under two thirds the size" {
   marks = seen("oil", List.filled_by(21, i => i * 100))
   expect found(marks, [400, 600]).map(it => it.0).has(600)
