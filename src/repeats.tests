@@ -172,3 +172,17 @@ test "no repeat is left among the faults that nothing accounts for, and none is 
   explained = on_a_run(sightings, 500) + by_whole
   expect on_a_run(sightings.filter(it => not explained.has(it)), 1_000).is_empty()
 }
+
+test "a larger roller is named only for enough faults that are on no run of a smaller one" (
+  seed: u64,
+) {
+  damaged: List<List<Length>> = [[500], [500, 1_000]]
+  for sizes in damaged {
+    sightings = drawn_marks(seed, sizes)
+    explained = on_a_run(sightings, 500)
+    for repeat in find(sightings, half_and_whole, usual) {
+      if repeat.roller.name == "half" { continue }
+      expect repeat.sightings.count(it => not explained.has(it)) >= usual.min_occurrences
+    }
+  }
+}
