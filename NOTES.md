@@ -45,7 +45,8 @@
 - Two marks on one roller are two repeats, even side by side, and no fault is in both. The longest run
   is taken first, and then others until the faults that are left make none.
 - Rollers of nearly the same size are all named. Faults that a roller under two thirds the size
-  accounts for don't count toward a larger one's repeat.
+  accounts for don't count toward a larger one's repeat. It accounts for each fault that could be in a
+  repeat of its own, even one that the reported repeats leave out.
 - Nobody gives a role above their own, or removes someone whose role isn't below it. A removed
   person's faults stay, and so do the keys that they issued.
 - Looms and cloths are never deleted.

@@ -1,7 +1,7 @@
 // Finds the faults that come round with each turn of a roller.
 import json { Json }
 import ./state { Roller }
-import ./units { FaultKind, Length, Position }
+import ./units { FaultKind, Length, longest_cloth, Position }
 
 // Two faults are always evenly spaced, so it takes three to show anything.
 pub type Occurrences = Int where 3 <= it <= 1_000
@@ -78,10 +78,13 @@ pub fn find(sightings: [Sighting], rollers: [Roller], rule: RepeatRule) -> List<
       if it is some(smaller) and smaller * 3 < size * 2 { Standing.echo } else { Standing.free }
     })
 
-    for run in runs(in_order, standings, size, rule) {
-      for i in run { blamed[i] = blamed[i] else size }
+    found = runs(in_order, standings, size, rule)
+    if found.is_empty() { continue }
+    for run in found {
       repeats.push(Repeat { roller, sightings: run.map(i => in_order[i]) })
     }
+
+    for i in on_any_run(in_order, standings, size, rule) { blamed[i] = blamed[i] else size }
   }
 
   repeats
@@ -138,6 +141,24 @@ fn runs(
       found.push(run)
     }
   }
+}
+
+// Returns the index of each sighting that's on any run with enough free ones. That's more than
+// `runs` has, since where marks lie close together, its runs may leave a few of them over.
+fn on_any_run(
+  in_order: [Sighting],
+  standings: [Standing],
+  circumference: Length,
+  rule: RepeatRule,
+) -> List<Int> {
+  mirrored = in_order.reversed().map(it => Sighting { ..it, at: longest_cloth - it.at })
+  ending = link_up(in_order, standings, circumference, rule.tolerance_percent)
+  starting =
+    link_up(mirrored, standings.reversed(), circumference, rule.tolerance_percent).reversed()
+  List.filled_by(in_order.size, i => i).filter(i => {
+    counted_twice = if standings[i] is :free { 1 } else { 0 }
+    ending[i].free + starting[i].free - counted_twice >= rule.min_occurrences
+  })
 }
 
 // Goes back from `end` a turn at a time, by the best sighting that hasn't been taken.
