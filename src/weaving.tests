@@ -97,3 +97,15 @@ test "whatever fails, each loom's acknowledged event is kept, and a retry doesn'
     }
   })
 }
+
+test "a retry doesn't post an event twice, though the loom has been given a new key" {
+  with_server(() => {
+    mill = open_mill()
+    _ = mill.loom.post("/cloths", `{"id":"C0"}`)
+    first = post_stop(mill.loom, 0)
+    if each(false, true) { expect mill.manager.delete("/looms/L1/key").status() == 204 }
+
+    expect post_stop(loom_with_key(mill.manager, "L1"), 0).text_at("id") == first.text_at("id")
+    expect mill.inspector.get("/cloths/C0/events").int_at("items.size") == 1
+  })
+}
