@@ -1,4 +1,4 @@
-import server/scenarios { anonymous, wait }
+import server/scenarios { anonymous, kill, start, TestClient, wait }
 import ./scenes { hired, logged_in, loom_with_key, Mill, open_mill, with_server }
 
 with scenarios
@@ -58,5 +58,55 @@ test "a key takes a loom that exists, and a manager who has just logged in or se
     wait(11m)
     expect manager.post("/looms/L1/key", "").status() == 403
     expect manager.post("/looms/L1/key", `{"password":"mia password"}`).status() == 201
+  })
+}
+
+fn start_first_cloth(loom: TestClient) -> Int {
+  loom.with_header("idempotency-key", "1").post("/cloths", `{"id":"C1"}`).status()
+}
+
+type KeyStep = issue | issue_as_admin | revoke | restart
+type KeySteps = List<KeyStep> where it.size <= 8
+
+// If the retry were taken for a new request, it would get 409, since the label is in use.
+test "whatever became of a loom's keys, only the last works, and it can retry what the first sent" (
+  steps: KeySteps,
+) {
+  set_time_limit(5m)
+  with_server(() => {
+    Mill { manager, loom, .. } = open_mill()
+    expect start_first_cloth(loom) == 201
+
+    var ended: List<TestClient> = [loom]
+    for step in steps {
+      match step {
+        :issue => ended.push(loom_with_key(manager, "L1"))
+        :issue_as_admin => ended.push(loom_with_key(logged_in("admin"), "L1"))
+        :revoke => {
+          expect manager.delete("/looms/L1/key").status() == 204
+          for key in ended { expect start_first_cloth(key) == 401 }
+        }
+        :restart => {
+          kill()
+          start([])
+        }
+      }
+    }
+
+    expect start_first_cloth(loom_with_key(manager, "L1")) == 201
+    for key in ended { expect start_first_cloth(key) == 401 }
+  })
+}
+
+// The library lists at most 100 of a loom's keys, including those that have ended.
+test "a loom can be given any number of keys, one after another" {
+  with_server(() => {
+    Mill { manager, loom, .. } = open_mill()
+    expect start_first_cloth(loom) == 201
+    is_revoked_first = each(false, true)
+    for _ in 0..110 {
+      if is_revoked_first { expect manager.delete("/looms/L1/key").status() == 204 }
+      expect start_first_cloth(loom_with_key(manager, "L1")) == 201
+    }
   })
 }
