@@ -50,6 +50,8 @@
 - Nobody gives a role above their own, or removes someone whose role isn't below it. A removed
   person's faults stay, and so do the keys that they issued.
 - Looms and cloths are never deleted.
+- A loom's idempotency keys carry over when it's given a new bearer key, even after a revocation. If two
+  managers replace its key at once, one of them may get 409 `already_replaced`.
 - A loom has up to 20 rollers. A cloth is up to 10 km long, with up to 20,000 events, 2,000 roll
   labels, and 5,000 faults that add up to 100 km. A note is up to 500 bytes, a body 64 KiB, and a
   band's points or the cap 1,000.

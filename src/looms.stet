@@ -3,8 +3,10 @@ import error
 import json { Json }
 import server/account
 import server/api_keys
+import server/auth
 import server/http { Request, Response, SignedIn, Staff }
 import server/members
+import server/saved_state { Tx }
 import server/verbs { Verbs }
 import ./paging { Page, Paging }
 import ./state { database, Loom, Rollers }
@@ -43,6 +45,9 @@ fn set_loom(manager: Staff<Text>, request: Request, id: Label, setup: LoomSetup)
 // `api_keys` needs the `SignedIn` that `HasRole` holds and `Staff` lacks. 1 is a manager's rank.
 fn issue_key(manager: verbs.HasRole<Text, 1>, request: Request, id: Label) -> Response {
   password = account.password_if_sent(request)
+
+  // A key shares idempotency keys with the one that it replaces, so a retry isn't done twice.
+  latest = api_keys.list(database.members(), :team(id)).last()
   api_keys.create(
     request,
     manager.caller,
@@ -51,12 +56,10 @@ fn issue_key(manager: verbs.HasRole<Text, 1>, request: Request, id: Label) -> Re
     database,
     password_grace: 600s,
     rights: :team(id),
+    replaces: latest.map(key => auth.Replaces { id: key.id }),
     (state, tx, issued) => {
       if not state.looms.has(id) { fail error.not_found() }
-      for key in api_keys.list(tx.members, :team(id)) {
-        if key.id != issued.id { api_keys.revoke(edit tx, :team(id), key.id) }
-      }
-
+      end_keys(edit tx, id, except: issued.id)  // Someone may have just issued the loom's first.
       http.json(201, json.object().put("loom", id).finish())
     },
   )
@@ -65,7 +68,16 @@ fn issue_key(manager: verbs.HasRole<Text, 1>, request: Request, id: Label) -> Re
 fn revoke_key(manager: Staff<Text>, request: Request, id: Label) -> Response {
   database.write(request, manager, (state, tx) => {
     if not state.looms.has(id) { fail error.not_found() }
-    api_keys.revoke_team_keys(edit tx, id)
+    end_keys(edit tx, id)
     http.empty(204)
   })
+}
+
+// They stay listed, so that the loom's next key has one to replace.
+fn end_keys(edit tx: Tx, loom: Str, except: Str = "") {
+  for key in api_keys.list(tx.members, :team(loom)) {
+    if key.id != except and not key.revoked {
+      api_keys.revoke(edit tx, :team(loom), key.id, keep_listed: true)
+    }
+  }
 }

@@ -1,3 +1,4 @@
+import tasks
 import server/scenarios { anonymous, kill, start, TestClient, wait }
 import ./scenes { hired, logged_in, loom_with_key, Mill, open_mill, with_server }
 
@@ -108,5 +109,28 @@ test "a loom can be given any number of keys, one after another" {
       if is_revoked_first { expect manager.delete("/looms/L1/key").status() == 204 }
       expect start_first_cloth(loom_with_key(manager, "L1")) == 201
     }
+  })
+}
+
+test "when two managers issue a loom's key at once, it's left with one" {
+  with_server(() => {
+    managers = [logged_in("admin"), open_mill().manager]
+    _ = managers[0].put("/looms/L2", `{"rollers":[]}`)
+    id = each("L1", "L2")  // Only L1 has had a key.
+    replies =
+      simulate(only: [], () => tasks.map_index(2, i => managers[i].post("/looms/{id}/key", "")))
+
+    var statuses = List<Int>()
+    for reply in replies {
+      if reply.status() != 201 {
+        expect reply.text_at("error") == "already_replaced"
+        continue
+      }
+
+      loom = anonymous().with_header("authorization", "Bearer {reply.text_at("key")}")
+      statuses.push(start_first_cloth(loom))
+    }
+
+    expect statuses.filter(status => status != 401) == [201]
   })
 }

@@ -125,7 +125,8 @@ pub proof fn new_mill_has_rolls_within_cloths() { claim State {}.has_rolls_withi
 
 // Whether a change is being made with this loom's key. A key's user id is "key:" and its own id.
 pub fn is_by_loom(tx: Tx, loom: Str) -> Bool {
-  api_keys.list(tx.members, :team(loom)).any(key => tx.user_id == "key:{key.id}")
+  api_keys.list(tx.members, :team(loom))
+    .any(key => not key.revoked and tx.user_id == "key:{key.id}")
 }
 
 pub const database = saved_state.Database<State>.new()
