@@ -122,6 +122,18 @@ test "an event is a likely cause only within the mill's own reach" {
   })
 }
 
+test "of two stops at one place, the likely one is the first, on whichever side the fault is" {
+  with_server(() => {
+    mill = open_mill()
+    finished_cloth(mill, "C1", "R1")
+    _ = mill.loom.post("/cloths/C1/events", `{"kind":"stop","at_mm":10000,"note":"weft break"}`)
+    _ = mill.loom.post("/cloths/C1/events", `{"kind":"stop","at_mm":10000,"note":"false start"}`)
+    _ = mill.inspector.post("/rolls/R1/faults", fault_at("bar", each(7_996, 8_000, 8_004), 1))
+    expect mill.manager.get("/reports/rolls/R1").text_at("faults.0.likely_events.0.note")
+      == "weft break"
+  })
+}
+
 test "a repeat takes the mill's own number of occurrences, within its own tolerance" {
   with_server(() => {
     mill = open_mill()
