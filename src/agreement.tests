@@ -240,11 +240,11 @@ fn Day.check_events(self, cloth: Cloth, report: Reply) {
   for traced in list_at<Traced>(report, "faults") {
     fault = cloth.faults.first_where(it => it.id == traced.id) else panic("an unknown fault")
     causes = traced.likely_events
-    expect causes.map(it => (it.kind, it.at_mm)).sorted()
+    events = causes.map(it => Event { id: it.id, kind: it.kind, at_mm: it.at_mm })
+    expect events.sorted_by(it => it.kind[..])
       == cloth.likely_events(fault, @standard.event_reach_mm)
     expect causes.map(it => it.distance_mm)
       == causes.map(it => (it.at_mm - cloth.as_woven(fault.first)).abs()).sorted()
-    expect causes.all(it => cloth.events.has(Event { id: it.id, kind: it.kind, at_mm: it.at_mm }))
   }
 }
 

@@ -37,7 +37,7 @@ pub fn LoomLog.causes(self, woven_at: Position, reach_mm: Position) -> List<Caus
   found.sorted_by(cause => cause.distance_mm)
 }
 
-// A tie goes to the earlier place, since a cause comes before its effect.
+// A tie goes to the earlier event, since a cause comes before its effect.
 fn nearest(places: [Position], at: Position, reach: Position) -> Size? {
   claim if result is some(index) { index < places.size and (places[index] - at).abs() <= reach }
   claim if places.is_sorted() {
@@ -47,6 +47,10 @@ fn nearest(places: [Position], at: Position, reach: Position) -> Size? {
         none => (place - at).abs() > reach
       }
     }
+  }
+
+  claim if places.is_sorted() and result is some(index) {
+    every earlier in 0..index { (places[earlier] - at).abs() > (places[index] - at).abs() }
   }
 
   after = places.partition_point(place => place < at)

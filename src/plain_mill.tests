@@ -125,14 +125,14 @@ pub fn total(loom: Str, cloths: [Cloth], table: Penalties) -> Total {
   }
 }
 
-// The kind and the place of each likely event. Of two that are as near, it's the earlier.
-pub fn Cloth.likely_events(self, fault: Fault, reach_mm: Int) -> List<(Text, Int)> {
+// Of two that are as near, it's the earlier, or at one place, the one that was posted first.
+pub fn Cloth.likely_events(self, fault: Fault, reach_mm: Int) -> List<Event> {
   at = @as_woven(fault.first)
-  var likely = List<(Text, Int)>()
+  var likely = List<Event>()
   for kind in ["stop", "yarn_change"] {
     near = @events.filter(event => event.kind == kind and (event.at_mm - at).abs() <= reach_mm)
     best = near.min_by(event => ((event.at_mm - at).abs(), event.at_mm)) else continue
-    likely.push((best.kind, best.at_mm))
+    likely.push(best)
   }
 
   likely
