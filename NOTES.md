@@ -39,7 +39,8 @@
 - A cloth that was started exactly at a period's `from` is in it, and one at its `before` isn't.
 - Points per 100 m are rounded up.
 - A fault's likely events are the nearest stop and the nearest yarn change within reach of where it
-  begins as woven, on either side. Of two that are as near, it's the earlier.
+  begins as woven, on either side. Of two that are as near, it's the earlier, or at one place, the
+  one that was posted first.
 - A repeat is faults of one kind on consecutive turns of a roller, anywhere in one cloth. A missed turn
   ends it. The tolerance can be 1% to 10%.
 - Two marks on one roller are two repeats, even side by side, and no fault is in both. The longest run

@@ -2,7 +2,7 @@
 import ./state { Event, EventKind, State }
 import ./units { Position }
 
-// A cloth's events of one kind, in the order that they were woven.
+// A cloth's events of one kind, in the order that they were woven, and then posted.
 data Track { ids: List<Text>, events: List<Event>, places: List<Position> }
 
 pub type LoomLog { tracks: List<Track> }
@@ -55,7 +55,12 @@ fn nearest(places: [Position], at: Position, reach: Position) -> Size? {
 
   after = places.partition_point(place => place < at)
   is_earlier = after > 0 and (after == places.size or at - places[after - 1] <= places[after] - at)
-  index = if is_earlier { after - 1 } else { after }
+  index = if is_earlier {
+    places.partition_point(place => place < places[after - 1])
+  } else {
+    after
+  }
+
   if index < places.size and (places[index] - at).abs() <= reach { index } else { none }
 }
 
