@@ -67,7 +67,7 @@ inspector may. A field with a `?` may be left out.
 
 A list is `{"items": […], "next": …}`. Pass `next` as `?cursor=`, and up to 200 as `?limit=`. A
 refusal is `{"error": CODE, "message": …}`. Send an `Idempotency-Key` header with a fault or an
-event, so that a retry doesn't post it twice.
+event, so that a retry within a day doesn't post it twice.
 
 The mill's standard starts as the four-point system:
 
@@ -142,5 +142,5 @@ only checked. That a roll lies within its cloth is only proved, of a mill that b
   periods and paging have only examples.
 - **Who else may use each route,** including who issues keys and adds people.
 - **That no event lies past its cloth's end,** and the quotas.
-- **That acknowledged writes survive** crashes, power losses and disk faults, and that a retry with the
-  same idempotency key doesn't post twice.
+- **That acknowledged writes survive** crashes, power losses and disk faults, and that a retry within a
+  day, with the same idempotency key, doesn't post twice.

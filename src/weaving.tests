@@ -1,5 +1,5 @@
 import tasks
-import server/scenarios { TestClient }
+import server/scenarios { move_clock, TestClient }
 import ./scenes { loom_with_key, Mill, open_mill, with_server }
 
 with scenarios
@@ -107,5 +107,17 @@ test "a retry doesn't post an event twice, though the loom has been given a new 
 
     expect post_stop(loom_with_key(mill.manager, "L1"), 0).text_at("id") == first.text_at("id")
     expect mill.inspector.get("/cloths/C0/events").int_at("items.size") == 1
+  })
+}
+
+test "an idempotency key lasts for a day" {
+  with_server(() => {
+    Mill { inspector, loom, .. } = open_mill()
+    _ = loom.post("/cloths", `{"id":"C0"}`)
+    for (pause, events) in [(0h, 1), (23h, 1), (2h, 2)] {
+      move_clock(pause)
+      expect post_stop(loom, 0).status() == 201
+      expect inspector.get("/cloths/C0/events").int_at("items.size") == events
+    }
   })
 }
