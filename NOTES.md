@@ -4,11 +4,26 @@
 - **Is "any one meter" a numbered meter, or any stretch a meter long?** Here it's any stretch, which
   is the stricter reading, and doesn't depend on the end that a roll is measured from. So faults at
   900 mm and 1,100 mm share one cap.
+- **Which meter is a fault charged to?** The one where it begins as woven, so that reversing a roll
+  keeps its grade. So faults of 300 mm at 0 and 500 mm at 900 get 4 points on a forward roll, but 8 on a
+  backward one, though its inspector wrote both in the first meter.
 - **How many is "several"?** The mill chooses. It's 4 at first, and never fewer than 3.
 - **Does a new penalty table regrade old rolls?** Here it does, since otherwise they could be over
   the mill's cap. Old cloth is also compared with the rollers that its loom has today.
 - **Whose rollers?** Only the loom's, so spacing is measured as woven. A regular spacing that matches
   none of them, as from a finishing machine, isn't reported.
+- **May a repeat skip a turn?** Here it may not. If an inspector misses the fourth of seven marks from a
+  500 mm roller, that roller isn't named, and a 1,000 mm one is, if the loom has one.
+- **Should the tolerance allow for rounding?** Here it doesn't. At 1%, a roller under 100 mm has to
+  match to the millimeter, so after shrinkage its marks can be missed.
+- **Can an event at a fault's end be its cause?** Here only its beginning counts. So a broken end that
+  runs for 2 m until the loom stops isn't traced to that stop.
+- **Should a roll that nobody has inspected have a grade?** Here it's graded on the faults posted so far,
+  so it's of the first grade, and its cloth lowers its loom's points per 100 m.
+- **Is a day long enough for a retry?** After that, a fault or an event is posted again, as it would be
+  from a loom that lost a reply and was then offline for a weekend.
+- **Should removing a manager end the keys that they issued?** Here it doesn't, since that would cut
+  off the looms. Anyone who kept a copy can post as that loom until it's given a new key.
 - **Does cloth shrink evenly?** It's taken to, since only the whole length is measured twice.
 
 ## Rules that must always hold
@@ -31,7 +46,6 @@
   is any label in lower case.
 - A cut is measured as the roll is wound then, and both parts keep that winding. The old label can't
   be cut or rewound again, but still takes late faults and still has a report.
-- A roll is graded on the faults posted so far, so one that nobody has inspected is of the first grade.
 - A roll is charged for whatever part of a fault is on it. A loom is charged for each finished cloth
   as if it were uncut, so its total can differ from the sum of its rolls.
 - Where faults share a cap, the one that was woven first is charged first, or at one place, the one
@@ -41,15 +55,15 @@
 - A fault's likely events are the nearest stop and the nearest yarn change within reach of where it
   begins as woven, on either side. Of two that are as near, it's the earlier, or at one place, the
   one that was posted first.
-- A repeat is faults of one kind on consecutive turns of a roller, anywhere in one cloth. A missed turn
-  ends it. The tolerance can be 1% to 10%.
+- A repeat is faults of one kind on consecutive turns of a roller, anywhere in one cloth. The
+  tolerance can be 1% to 10%.
 - Two marks on one roller are two repeats, even side by side, and no fault is in both. The longest run
   is taken first, and then others until the faults that are left make none.
 - Rollers of nearly the same size are all named. Faults that a roller under two thirds the size
   accounts for don't count toward a larger one's repeat. It accounts for each fault that could be in a
   repeat of its own, even one that the reported repeats leave out.
 - Nobody gives a role above their own, or removes someone whose role isn't below it. A removed
-  person's faults stay, and so do the keys that they issued.
+  person's faults stay.
 - Looms and cloths are never deleted.
 - A loom's idempotency keys carry over when it's given a new bearer key, even after a revocation. If two
   managers replace its key at once, one of them may get 409 `already_replaced`.

@@ -92,9 +92,10 @@ rules, and the limits.
 About the reports:
 
 - **The cap.** Wherever a meter of a roll starts, the faults that begin in it are charged whole
-  points that add up to no more than the mill's cap. A long fault counts as beginning again at each
-  meter. No roll's points, and no loom's, come to more than the cap for each meter, where the part
-  of a meter that ends a roll or a cloth counts as one.
+  points that add up to no more than the mill's cap. A fault begins at the end that was woven first,
+  which on a backward roll is its far end and not its `at_mm`. A long one counts as beginning again at
+  each meter. No roll's points, and no loom's, come to more than the cap for each meter, where the
+  part of a meter that ends a roll or a cloth counts as one.
 - **Nothing is let off, or overcharged.** A roll is scored on just the stored faults that lie on it,
   by the mill's own table. Each meter of each is charged once, by its own kind's bands, and in full
   unless the meter that ends there is at the cap. Which of the faults that share a cap is charged
@@ -104,7 +105,8 @@ About the reports:
 - **Reversing a roll keeps its grade,** and neither that nor a cut changes a loom's total.
 - **Repeats are genuine.** Each has at least the mill's number of occurrences, which is 3 or more. They
   are of one kind, and each gap is within the mill's tolerance of the roller's circumference. That the
-  search is given the right faults and rollers, and finds a repeat which is there, is only tested.
+  search is given the right faults and rollers, finds a repeat which is there, and doesn't name a larger
+  roller for a smaller one's marks, is only tested.
 - **A likely event's distance** is within the mill's reach. That it's the right event, at that
   distance, is only tested.
 
@@ -138,8 +140,9 @@ only checked. That a roll lies within its cloth is only proved, of a mill that b
 
 - **That the routes accept good requests, and send the right answers.** src/agreement.tests sends drawn
   cuts, rewindings, faults, events, rollers and standards through them. After each step it compares the
-  reports with a plain model, src/plain_mill.tests. Its looms have one roller each, so several rollers,
-  periods and paging have only examples.
+  reports with a plain model, src/plain_mill.tests. Its looms have one roller each, so through the
+  routes, several rollers, periods and paging have only examples. src/repeats.tests draws marks for two
+  rollers.
 - **Who else may use each route,** including who issues keys and adds people.
 - **That no event lies past its cloth's end,** and the quotas.
 - **That acknowledged writes survive** crashes, power losses and disk faults, and that a retry within a
