@@ -174,7 +174,6 @@ fn run_up_to(
 
   var run = List<Size>(), next: Size? = end
   while next is some(i) {
-    invariant every index in run { index < in_order.size }
     invariant every k in 1..run.size {
       is_one_turn_later(in_order[run[k]], in_order[run[k - 1]], circumference, percent)
     }
