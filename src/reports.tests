@@ -236,6 +236,69 @@ test "a report names each of the loom's rollers that fits" {
   })
 }
 
+// Posts oil spots on a cloth that hasn't shrunk, from a loom with rollers of 500 and 1,000 mm.
+// Returns each repeat's circumference, occurrences, spacing and two ends, and the rollers that each
+// spot names.
+fn traced_spots(places: [Int]) -> (List<List<Int>>, List<Text>) {
+  mill = open_mill()
+  rollers = [("half", 500), ("whole", 1_000)].map(((name, size)) => {
+    json.object().put("name", name).put("circumference_mm", size).finish()
+  })
+
+  _ = mill.manager.put("/looms/L1", "\{\"rollers\":[{rollers.join(",")}]}")
+  finished_cloth(mill, "C1", "R1", finished_mm: 100_000)
+  for at in places {
+    _ = mill.inspector.post("/rolls/R1/faults", fault_at("oil", at, 1))
+  }
+
+  report = mill.manager.get("/reports/rolls/R1")
+  fields = ["circumference_mm", "occurrences", "spacing_mm", "woven_from_mm", "woven_to_mm"]
+  repeats = List.filled_by(report.int_at("repeats.size"), i => {
+    fields.map(field => report.int_at("repeats.{i}.{field}"))
+  })
+
+  named = List.filled_by(places.size, i => {
+    json.decode<List<Text>>(report.json_at("faults.{i}.likely_rollers")).join(" and ")
+  })
+
+  (repeats, named)
+}
+
+test "one missed mark doesn't get a roller of twice the size blamed" {
+  with_server(() => {
+    (repeats, named) = traced_spots([0, 500, 1_000, 2_000, 2_500, 3_000])
+    expect repeats == [[500, 6, 500, 0, 3_000]]
+    expect named.all(it => it == "half")
+  })
+}
+
+test "a gap of two turns may be off by as much as a gap of one, and no more" {
+  with_server(() => {
+    expect traced_spots([0, 500, 1_000, 2_015, 2_515]).0 == [[500, 5, 503, 0, 2_515]]
+  })
+
+  with_server(() => {
+    expect traced_spots([0, 500, 1_000, 2_016, 2_516]).0.is_empty()
+  })
+}
+
+test "the mark after a missed turn doesn't count toward the mill's number" {
+  with_server(() => { expect traced_spots([0, 500, 1_500, 2_000]).0.is_empty() })
+  with_server(() => {
+    (repeats, named) = traced_spots([0, 1_000, 1_500, 2_000, 3_000])
+    expect repeats == [[1_000, 4, 1_000, 0, 3_000]]
+    expect named == ["whole", "whole", "", "whole", "whole"]
+  })
+}
+
+test "a repeat doesn't pass over a turn twice running" {
+  with_server(() => {
+    (repeats, named) = traced_spots([0, 500, 1_000, 1_500, 2_500, 3_500])
+    expect repeats == [[500, 5, 500, 0, 2_500]]
+    expect named == ["half", "half", "half", "half", "half", ""]
+  })
+}
+
 test "a loom's total stays the same however its cloth is cut and wound" {
   with_server(() => {
     mill = open_mill()

@@ -40,11 +40,11 @@ pub fn open_mill() -> Mill {
   }
 }
 
-// Weaves 100 m, which shrink to one roll of 80 m that's wound forward.
-pub fn finished_cloth(mill: Mill, cloth: Str, roll: Str) {
+// Weaves 100 m, which become one roll that's wound forward.
+pub fn finished_cloth(mill: Mill, cloth: Str, roll: Str, finished_mm: Int = 80_000) {
   _ = mill.loom.post("/cloths", json.object().put("id", cloth).finish())
   _ = mill.loom.put("/cloths/{cloth}/woven", `{"woven_mm":100000}`)
-  sent = json.object().put("finished_mm", 80_000).put("roll", roll).put("winding", "forward")
+  sent = json.object().put("finished_mm", finished_mm).put("roll", roll).put("winding", "forward")
   expect mill.inspector.post("/cloths/{cloth}/finishing", sent.finish()).status() == 201
 }
 
