@@ -108,16 +108,18 @@ fn Day.find_fault(edit self, cloth: Int, index: Int) {
   @post_fault(cloth, index, kind, at, length)
 }
 
-// Posts faults that are about a turn of the loom's roller apart. The last may be off the roll.
+// Posts faults that are about a turn of the loom's roller apart, or now and then two. The last may
+// be off the roll.
 fn Day.find_marks(edit self, cloth: Int, index: Int) {
   Cloth { loom, woven_mm, finished_mm, .. } = copy @cloths[cloth]
   turn = @circumferences[loom] * finished_mm / woven_mm
   kind = @one_of(kinds)
   var at = @rng.below(500)
-  for _ in 0..@rng.between(2, 5) {
+  for _ in 0..@rng.between(2, 7) {
     length = @one_of([1, 1, 30])
     @post_fault(cloth, index, kind, at, length)
     at += turn + turn * @one_of([0, 0, 0, 0, -1, 4, -10, 11]) / 100
+    if @rng.chance(0.2) { at += turn }
   }
 }
 
@@ -257,6 +259,17 @@ data SeenRepeat is Json {
   woven_to_mm: Int,
 }
 
+fn seen_as(run: Run, circumference_mm: Int) -> SeenRepeat {
+  SeenRepeat {
+    circumference_mm,
+    kind: run.kind,
+    occurrences: run.count,
+    spacing_mm: (run.to - run.from) / run.turns,
+    woven_from_mm: run.from,
+    woven_to_mm: run.to,
+  }
+}
+
 // The ids of the faults that a report blames on a roller.
 fn blamed(report: Reply) -> Set<Text> {
   Set.of(
@@ -273,13 +286,12 @@ fn Day.check_repeats(self, cloth: Cloth, whole: Reply) {
   size = @circumferences[cloth.loom]
   runs = cloth.runs(size, @standard.repeats)
   repeats = list_at<SeenRepeat>(whole, "repeats")
-  for repeat in repeats {
-    SeenRepeat { kind, occurrences: count, woven_from_mm: from, woven_to_mm: to, .. } = repeat
-    expect runs.has(Run { kind, from, to, count })
-    expect repeat.circumference_mm == size and repeat.spacing_mm == (to - from) / (count - 1)
-  }
+  expect repeats.all(repeat => runs.any(run => seen_as(run, size) == repeat))
 
-  expect repeats.map(it => it.occurrences).max() == runs.map(run => run.count).max()
+  most = runs.map(run => (run.counted(), run.count)).max()
+  longest = runs.filter(run => (run.counted(), run.count) == most)
+  expect runs.is_empty() or longest.any(run => repeats.has(seen_as(run, size)))
+
   in_repeats = blamed(whole)
   expect repeats.sum(it => it.occurrences) == in_repeats.size
 

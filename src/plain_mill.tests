@@ -138,23 +138,46 @@ pub fn Cloth.likely_events(self, fault: Fault, reach_mm: Int) -> List<Event> {
   likely
 }
 
-// Faults of one kind on consecutive turns of a roller. `from` and `to` are as woven.
-pub data Run { kind: Text, from: Int, to: Int, count: Int }
+// Faults of one kind, each a turn or two of a roller after the last. `from` and `to` are as woven.
+pub data Run {
+  kind: Text,
+  from: Int,
+  to: Int,
+  count: Int = 1,
+  turns: Int = 0,
+  is_after_miss: Bool = false,
+}
+
+// Each turn that has no fault keeps the next fault from counting.
+pub fn Run.counted(self) -> Int { @count - (@turns + 1 - @count) }
 
 // Every run that's long enough to be a repeat, including those that are part of a longer one.
 pub fn Cloth.runs(self, circumference: Int, rule: RepeatRule) -> Set<Run> {
   starts = @faults.map(fault => (@as_woven(fault.first), fault.kind)).sorted()
   var runs = Set<Run>()
   for (at, kind) in starts {
-    followed = runs.keys().filter(run => {
-      off_by = (at - run.to - circumference).abs()
-      run.kind == kind and off_by * 100 <= circumference * rule.tolerance_percent
-    })
+    for turns in [1, 2] {
+      followed = runs.keys().filter(run => {
+        off_by = (at - run.to - turns * circumference).abs()
+        run.kind == kind
+          and off_by * 100 <= circumference * rule.tolerance_percent
+          and not (turns == 2 and run.is_after_miss)
+      })
 
-    runs.extend(followed.map(run => Run { ..run, to: at, count: run.count + 1 }))
-    runs.add(Run { kind, from: at, to: at, count: 1 })
+      runs.extend(followed.map(run => {
+        Run {
+          ..run,
+          to: at,
+          count: run.count + 1,
+          turns: run.turns + turns,
+          is_after_miss: turns == 2,
+        }
+      }))
+    }
+
+    runs.add(Run { kind, from: at, to: at })
   }
 
-  runs.retain(run => run.count >= rule.min_occurrences)
+  runs.retain(run => run.counted() >= rule.min_occurrences)
   runs
 }

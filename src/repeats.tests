@@ -86,63 +86,78 @@ test "a larger roller's repeat may share a fault with a smaller one's, if it has
   expect found(seen("oil", places + [4_900]), [300, 1_000]).map(it => it.0) == [300, 1_000]
 }
 
-type Slot = Int where 0 <= it < 40
+type Slot = Int where 0 <= it < 48
 
-// The longest run from `at` on, for a roller of 50 mm and a tolerance of 10%.
-fn longest_from(at: Int, places: Set<Int>) -> Int {
-  1
-    + (List
-        .filled_by(11, i => at + 45 + i)
-        .filter(it => places.has(it))
-        .map(it => longest_from(it, places))
-        .max()
-      else 0)
+// The best run from `at` on, for a roller of 50 mm and a tolerance of 10%. Returns how many of its
+// marks count, and how many it has.
+fn longest_from(at: Int, places: Set<Int>, is_after_miss: Bool = false) -> (Int, Int) {
+  var rest = (0, 0)
+  for gap in 45..=55 {
+    if places.has(at + gap) { rest = max(rest, longest_from(at + gap, places)) }
+    if places.has(at + 50 + gap) and not is_after_miss {
+      rest = max(rest, longest_from(at + 50 + gap, places, is_after_miss: true))
+    }
+  }
+
+  (rest.0 + if is_after_miss { 0 } else { 1 }, rest.1 + 1)
 }
 
 test "the longest run is always reported, if it's long enough" (slots: List<Slot>) {
   places: List<Position> = slots.map(slot => slot / 8 * 50 + slot % 8 * 2)
   all = Set.of(places.map(at => Int(at)))
-  longest = all.map(at => longest_from(at, all)).max() else 0
+  longest = all.map(at => longest_from(at, all)).max() else (0, 0)
   rule = RepeatRule { min_occurrences: 3, tolerance_percent: 10 }
-  reported = found(seen("oil", places), [50], rule).map(it => it.1.size).max() else 0
-  expect reported == if longest >= 3 { longest } else { 0 }
+  reported = found(seen("oil", places), [50], rule).map(((_, run)) => {
+    misses = List.filled_by(run.size - 1, i => run[i + 1] - run[i]).count(gap => gap > 55)
+    (run.size - misses, Int(run.size))
+  })
+
+  expect reported.max() == if longest.0 >= 3 { some(longest) } else { none }
 }
 
-// The most faults in a run that begins with `first` and goes on through `others`, which is toward
-// the cloth's end if `direction` is 1, and toward its start if that's -1.
-fn longest_run(first: Sighting, others: [Sighting], size: Int, direction: Int) -> Int {
-  var reached = Set.of([Int(first.at)]), count = 0
-  while not reached.is_empty() {
-    next = others.filter(it => {
-      it.kind == first.kind and reached.any(at => {
-        ((it.at - at) * direction - size).abs() * 100 <= size * usual.tolerance_percent
+// What matters about a run to the faults that might follow it.
+data Ending { at: Int, counted: Int, is_after_miss: Bool, has_target: Bool }
+
+// Tries every run through `target`, to see whether one has enough faults that count.
+fn is_on_a_run(target: Sighting, sightings: [Sighting], size: Int) -> Bool {
+  var endings = Set<Ending>()
+  for next in sightings.filter(it => it.kind == target.kind).sorted_by(it => it.at) {
+    alone = Ending { at: next.at, counted: 1, is_after_miss: false, has_target: next == target }
+    longer = endings.filter_map(it => {
+      turns = try [1, 2].first_where(turns => {
+        (next.at - it.at - turns * size).abs() * 100 <= size * usual.tolerance_percent
       })
+
+      if turns == 2 and it.is_after_miss { return none }
+      Ending {
+        at: next.at,
+        counted: it.counted + if turns == 1 { alone.counted } else { 0 },
+        is_after_miss: turns == 2,
+        has_target: it.has_target or alone.has_target,
+      }
     })
 
-    reached = Set.of(next.map(it => Int(it.at)))
-    count += 1
+    endings.extend(longer + [alone])
   }
 
-  count
+  endings.any(it => it.has_target and it.counted >= usual.min_occurrences)
 }
 
-// The faults that are on any run that's long enough to be a repeat.
 fn on_a_run(sightings: [Sighting], size: Int) -> List<Sighting> {
-  sightings.filter(it => {
-    longest_run(it, sightings, size, -1) + longest_run(it, sightings, size, 1) - 1
-      >= usual.min_occurrences
-  })
+  sightings.filter(it => is_on_a_run(it, sightings, size))
 }
 
 // A few marks on rollers of these sizes. They lie close together, and each is measured a little
-// off.
+// off. On half of the cloths, the inspector misses a fifth of them.
 fn drawn_marks(seed: u64, sizes: [Length]) -> List<Sighting> {
   var rng = random.new(seed), sightings = List<Sighting>()
+  misses_some = rng.chance(0.5)
   for _ in 0..rng.between(1, 4) {
     size = sizes[rng.below(sizes.size)]
     kind: FaultKind = if rng.chance(0.9) { "oil" } else { "hole" }
     start = 100 + rng.below(4) * 500 + rng.below(30)
     for turn in 0..rng.between(3, 12) {
+      if misses_some and rng.chance(0.2) { continue }
       at = start + turn * size + rng.between(-7, 7)
       sightings.push(Sighting { id: "{sightings.size}", kind, at })
     }
@@ -184,5 +199,33 @@ test "a larger roller is named only for enough faults that are on no run of a sm
       if repeat.roller.name == "half" { continue }
       expect repeat.sightings.count(it => not explained.has(it)) >= usual.min_occurrences
     }
+  }
+}
+
+// The places of one mark on a 500 mm roller. They're in stretches of two turns or more, with a
+// missed turn between each and the next, and there are enough that count.
+fn places_with_misses(edit rng: random.Rng, start: Int) -> List<Position> {
+  var places = List<Position>(), turn = 0, misses = 0
+  loop {
+    for _ in 0..rng.between(2, 5) {
+      places.push(start + turn * 500 + rng.between(-7, 7))
+      turn += 1
+    }
+
+    if places.size - misses >= usual.min_occurrences and rng.chance(0.4) { return places }
+    turn += 1
+    misses += 1
+  }
+}
+
+test "a damaged roller is named for all of its marks though some are missed, and no other is" (
+  seed: u64,
+) {
+  var rng = random.new(seed)
+  marks = [places_with_misses(edit rng, 100), places_with_misses(edit rng, 300)]
+  for count in [1, 2] {
+    oil = seen("oil", marks[..count].flat_map(places => places))
+    expect found(oil, [250, 500, 1_000, 1_500, 2_000]).sorted()
+      == marks[..count].map(places => (500, places.map(at => Int(at))))
   }
 }
