@@ -12,8 +12,6 @@
   the mill's cap. Old cloth is also compared with the rollers that its loom has today.
 - **Whose rollers?** Only the loom's, so spacing is measured as woven. A regular spacing that matches
   none of them, as from a finishing machine, isn't reported.
-- **May a repeat skip a turn?** Here it may not. If an inspector misses the fourth of seven marks from a
-  500 mm roller, that roller isn't named, and a 1,000 mm one is, if the loom has one.
 - **Should the tolerance allow for rounding?** Here it doesn't. At 1%, a roller under 100 mm has to
   match to the millimeter, so after shrinkage its marks can be missed.
 - **Can an event at a fault's end be its cause?** Here only its beginning counts. So a broken end that
@@ -32,7 +30,8 @@
 3. Cutting or reversing a roll never moves a fault to a different place in the original cloth.
 4. Cutting or reversing a roll never changes its loom's total, and reversing it never changes its
    grade.
-5. A repeating fault is reported only after several evenly spaced occurrences.
+5. A repeat is reported only with at least the mill's number of marks that count, all of one kind and
+   spaced by the roller's turns.
 6. Only a manager changes the mill's standard or its looms, and a loom writes only about its own
    cloth.
 7. Whatever the service has acknowledged is still there after a crash.
@@ -55,10 +54,15 @@
 - A fault's likely events are the nearest stop and the nearest yarn change within reach of where it
   begins as woven, on either side. Of two that are as near, it's the earlier, or at one place, the
   one that was posted first.
-- A repeat is faults of one kind on consecutive turns of a roller, anywhere in one cloth. The
-  tolerance can be 1% to 10%.
+- A repeat is faults of one kind, anywhere in one cloth. Each gap is one turn of a roller or two, but
+  never two twice running. The tolerance can be 1% to 10%, and is of one turn for either gap.
+- The mark that follows a missed turn, as woven, is in the repeat and in its `occurrences`, and names the
+  roller. It doesn't count toward `min_occurrences`.
+- A repeat's `spacing_mm` is the distance from its first mark to its last, divided by the turns between
+  them and rounded down.
 - Two marks on one roller are two repeats, even side by side, and no fault is in both. The longest run
-  is taken first, and then others until the faults that are left make none.
+  is taken first, and then others until the faults that are left make none. The longest is the one with
+  the most marks that count, and then with the most marks.
 - Rollers of nearly the same size are all named. Faults that a roller under two thirds the size
   accounts for don't count toward a larger one's repeat. It accounts for each fault that could be in a
   repeat of its own, even one that the reported repeats leave out.

@@ -1,14 +1,15 @@
 // Finds the faults that come round with each turn of a roller.
 import json { Json }
 import ./state { Roller }
-import ./units { FaultKind, Length, longest_cloth, Position }
+import ./units { FaultKind, Length, Position }
 
 // Two faults are always evenly spaced, so it takes three to show anything.
 pub type Occurrences = Int where 3 <= it <= 1_000
 pub type Tolerance = Int where 1 <= it <= 10
 
-// Each gap may differ from the circumference by `tolerance_percent` of it. Since that's a share and
-// not a length, one fault that's posted several times can't pass for a repeat.
+// Each gap may differ from one turn, or from two, by `tolerance_percent` of the circumference.
+// Since that's a share and not a length, one fault that's posted several times can't pass for a
+// repeat.
 pub data RepeatRule { min_occurrences: Occurrences, tolerance_percent: Tolerance }
 pub RepeatRule is Json
 
@@ -18,46 +19,65 @@ pub data Sighting { id: Text, kind: FaultKind, at: Position }
 // The sightings are in the order that they were woven.
 pub data Repeat { roller: Roller, sightings: List<Sighting> }
 
-spec fn is_one_turn_later(a: Sighting, b: Sighting, circumference: Int, percent: Int) -> Bool {
-  a.kind == b.kind
-    and circumference * (100 - percent) <= (b.at - a.at) * 100 <= circumference * (100 + percent)
+spec fn is_turns_later(
+  turns: Int,
+  a: Sighting,
+  b: Sighting,
+  circumference: Int,
+  percent: Int,
+) -> Bool {
+  gap = b.at - a.at
+  off_by = if turns == 1 { gap - circumference } else { gap - 2 * circumference }
+  a.kind == b.kind and off_by.abs() * 100 <= circumference * percent
 }
 
-pub spec fn Repeat.is_evenly_spaced(self, rule: RepeatRule) -> Bool {
-  @sightings.size >= rule.min_occurrences and every i in 1..@sightings.size {
-    is_one_turn_later(
-      @sightings[i - 1],
-      @sightings[i],
-      @roller.circumference_mm,
-      rule.tolerance_percent,
-    )
+// Each gap is one turn or two, but never two twice running.
+spec fn is_spaced_by_turns(marks: [Sighting], circumference: Int, percent: Int) -> Bool {
+  every i in 1..marks.size {
+    is_turns_later(1, marks[i - 1], marks[i], circumference, percent)
+      or (is_turns_later(2, marks[i - 1], marks[i], circumference, percent)
+        and (i == 1 or is_turns_later(1, marks[i - 2], marks[i - 1], circumference, percent)))
   }
 }
 
-// The average gap, rounded down.
+// How many of the first `size` marks count. One that follows a missed turn doesn't.
+spec fn marks_that_count(marks: [Sighting], size: Int, circumference: Int, percent: Int) -> Int {
+  claim result <= max(size, 0)
+
+  if size <= 0 or size > marks.size { return 0 }
+  counts = size == 1 or is_turns_later(1, marks[size - 2], marks[size - 1], circumference, percent)
+  marks_that_count(marks, size - 1, circumference, percent) + if counts { 1 } else { 0 }
+}
+
+spec fn is_repeat(marks: [Sighting], circumference: Int, rule: RepeatRule) -> Bool {
+  is_spaced_by_turns(marks, circumference, rule.tolerance_percent)
+    and marks_that_count(marks, marks.size, circumference, rule.tolerance_percent)
+      >= rule.min_occurrences
+}
+
+pub spec fn Repeat.is_evenly_spaced(self, rule: RepeatRule) -> Bool {
+  is_repeat(@sightings, @roller.circumference_mm, rule)
+}
+
+// The turns between two neighbors in a run. No tolerance is wide enough to leave that in doubt.
+fn turns_between(a: Sighting, b: Sighting, circumference: Length) -> Int {
+  if (b.at - a.at) * 2 > circumference * 3 { 2 } else { 1 }
+}
+
+// The average length of a turn, rounded down.
 pub fn Repeat.spacing(self) -> Int {
   require @sightings.size >= 2
   claim every rule: RepeatRule {
     size = @roller.circumference_mm
     if @is_evenly_spaced(rule) { (result - size).abs() * 100 <= size * rule.tolerance_percent }
-  } by {
-    gaps_add_up(self, rule, @sightings.size - 1)
   }
 
-  gaps = @sightings.size - 1
-  (@sightings[gaps].at - @sightings[0].at) / gaps
-}
+  var turns = 0
+  for i in 1..@sightings.size {
+    turns += turns_between(@sightings[i - 1], @sightings[i], @roller.circumference_mm)
+  }
 
-proof fn gaps_add_up(repeat: Repeat, rule: RepeatRule, gaps: Int) {
-  require repeat.is_evenly_spaced(rule), 0 <= gaps < repeat.sightings.size
-
-  spec size = repeat.roller.circumference_mm
-  spec slack = size * rule.tolerance_percent / 100
-  claim gaps * (size - slack)
-    <= repeat.sightings[gaps].at - repeat.sightings[0].at
-    <= gaps * (size + slack)
-
-  if gaps > 0 { gaps_add_up(repeat, rule, gaps - 1) }
+  (@sightings[@sightings.size - 1].at - @sightings[0].at) / turns
 }
 
 // Rollers of nearly the same size each get a repeat, since the cloth can't say which it was.
@@ -102,17 +122,22 @@ spec fn is_genuine(
 }
 
 spec fn is_run(run: [Size], in_order: [Sighting], circumference: Int, percent: Int) -> Bool {
-  (every index in run { index < in_order.size }) and every i in 1..run.size {
-    is_one_turn_later(in_order[run[i - 1]], in_order[run[i]], circumference, percent)
-  }
+  (every index in run { index < in_order.size })
+    and is_spaced_by_turns(run.map(i => in_order[i]), circumference, percent)
 }
 
 // What a sighting is to one roller. An `echo` is accounted for by a smaller one, so it can be in a
 // run but doesn't count toward it. One that's `taken` is already in a run.
 type Standing = free | echo | taken
 
-// Returns the indexes of runs that have enough free sightings, the best one first. No sighting is
-// in two, and those that are left over don't make another.
+// What a sighting adds to a run's count, if it's this many turns after the one before. The first
+// of a run counts as being one turn after.
+fn Standing.worth(self, turns: Int) -> Int {
+  if self is :free and turns == 1 { 1 } else { 0 }
+}
+
+// Returns the indexes of runs that have enough sightings that count, the best one first. No
+// sighting is in two, and those that are left over don't make another.
 fn runs(
   in_order: [Sighting],
   take standings: List<Standing>,
@@ -120,8 +145,8 @@ fn runs(
   rule: RepeatRule,
 ) -> List<List<Size>> {
   claim every run in result {
-    run.size >= rule.min_occurrences
-      and is_run(run, in_order, circumference, rule.tolerance_percent)
+    (every index in run { index < in_order.size })
+      and is_repeat(run.map(i => in_order[i]), circumference, rule)
   }
 
   // Taking a run leaves the links out of date. They're too slow to redo for each run, so a round
@@ -130,20 +155,36 @@ fn runs(
   var found = List<List<Size>>()
   loop {
     links = link_up(in_order, standings, circumference, percent)
-    ends = List.filled_by(links.size, i => i).filter(i => links[i].free >= rule.min_occurrences)
+    ends =
+      List.filled_by(links.size, i => i).filter(i => links[i].best.counted >= rule.min_occurrences)
     if ends.is_empty() { return found }
 
-    for end in ends.sorted_by(i => links[i].rank()) {
+    for end in ends.sorted_by(i => links[i].best.rank()) {
       if standings[end] is :taken { continue }
       run = run_up_to(end, links, in_order, standings, circumference, percent)
-      if run.count(i => standings[i] is :free) < rule.min_occurrences { continue }
+      if counted(run, in_order, standings, circumference) < rule.min_occurrences { continue }
       for i in run { standings[i] = :taken }
       found.push(run)
     }
   }
 }
 
-// Returns the index of each sighting that's on any run with enough free ones. That's more than
+fn counted(run: [Size], in_order: [Sighting], standings: [Standing], circumference: Length) -> Int {
+  var total = 0
+  for k, i in run {
+    turns = if k == 0 {
+      1
+    } else {
+      turns_between(in_order[run[k - 1]], in_order[i], circumference)
+    }
+
+    total += standings[i].worth(turns)
+  }
+
+  total
+}
+
+// Returns the index of each sighting that's on any run with enough that count. That's more than
 // `runs` has, since where marks lie close together, its runs may leave a few of them over.
 fn on_any_run(
   in_order: [Sighting],
@@ -151,20 +192,34 @@ fn on_any_run(
   circumference: Length,
   rule: RepeatRule,
 ) -> List<Int> {
-  mirrored = in_order.reversed().map(it => Sighting { ..it, at: longest_cloth - it.at })
-  ending = link_up(in_order, standings, circumference, rule.tolerance_percent)
-  starting =
-    link_up(mirrored, standings.reversed(), circumference, rule.tolerance_percent).reversed()
+  percent = rule.tolerance_percent
+
+  // The most that later sightings can add to a run, if the next is one turn on, or if it's two.
+  var by_one = List.filled(in_order.size, 0), by_two = List.filled(in_order.size, 0)
+  for i, sighting in reverse in_order {
+    onward = standings[i].worth(1) + max(by_one[i], by_two[i])
+    (from, to) = turns_before(i, 1, in_order, circumference, percent)
+    for j in from..to {
+      if onward > by_one[j] and in_order[j].kind == sighting.kind { by_one[j] = onward }
+    }
+
+    (far_from, far_to) = turns_before(i, 2, in_order, circumference, percent)
+    for j in far_from..far_to {
+      if by_one[i] > by_two[j] and in_order[j].kind == sighting.kind { by_two[j] = by_one[i] }
+    }
+  }
+
+  links = link_up(in_order, standings, circumference, percent)
   List.filled_by(in_order.size, i => i).filter(i => {
-    counted_twice = if standings[i] is :free { 1 } else { 0 }
-    ending[i].free + starting[i].free - counted_twice >= rule.min_occurrences
+    max(links[i].best.counted + by_one[i], links[i].without_miss.counted + by_two[i])
+      >= rule.min_occurrences
   })
 }
 
-// Goes back from `end` a turn at a time, by the best sighting that hasn't been taken.
+// Goes back from `end` a gap at a time, by the best sighting that hasn't been taken.
 fn run_up_to(
   end: Size,
-  links: [Link],
+  links: [Links],
   in_order: [Sighting],
   standings: [Standing],
   circumference: Length,
@@ -172,44 +227,49 @@ fn run_up_to(
 ) -> List<Size> {
   claim is_run(result, in_order, circumference, percent)
 
-  var run = List<Size>(), next: Size? = end
+  var run = List<Size>(), next: Size? = end, is_before_miss = false
   while next is some(i) {
-    invariant every k in 1..run.size {
-      is_one_turn_later(in_order[run[k]], in_order[run[k - 1]], circumference, percent)
-    }
-
-    invariant if next is some(j) and run.last() is some(later) {
-      is_one_turn_later(in_order[j], in_order[later], circumference, percent)
-    }
-
     run.push(i)
-    next = best_link(i, links, in_order, standings, circumference, percent).previous
+    choices = links_to(i, links, in_order, standings, circumference, percent)
+    link = if is_before_miss { choices.without_miss } else { choices.best }
+    next = link.previous
+    is_before_miss = link.turns == 2
   }
 
   run.reversed()
 }
 
-// A run that ends at some sighting. `count` is how many sightings it has, `free` is how many of
-// those are free, and `error` is how far off its gaps are in all.
-data Link { previous: Size? = none, free: Int = 0, count: Int = 0, error: Int = 0 }
+// A run that ends at some sighting, which is `turns` after the `previous`. `size` is how many
+// sightings it has, `counted` is how many of those count, and `error` is how far off its gaps are
+// in all.
+data Link {
+  previous: Size? = none,
+  turns: Int = 0,
+  counted: Int = 0,
+  size: Int = 0,
+  error: Int = 0,
+}
 
 // The lower, the better.
-fn Link.rank(self) -> (Int, Int, Int) { (-@free, -@count, @error) }
+fn Link.rank(self) -> (Int, Int, Int) { (-@counted, -@size, @error) }
 
-// Returns the best run that ends at each sighting.
+// The best run that ends at some sighting, and the best whose last gap isn't two turns. Only that
+// one can go on over a missed turn.
+data Links { best: Link = Link {}, without_miss: Link = Link {} }
+
 fn link_up(
   in_order: [Sighting],
   standings: [Standing],
   circumference: Length,
   percent: Tolerance,
-) -> List<Link> {
-  var links = List<Link>()
+) -> List<Links> {
+  var links = List<Links>()
   for i, standing in standings {
     links.push(
       if standing is :taken {
-        Link {}
+        Links {}
       } else {
-        best_link(i, links, in_order, standings, circumference, percent)
+        links_to(i, links, in_order, standings, circumference, percent)
       }
     )
   }
@@ -218,37 +278,49 @@ fn link_up(
 }
 
 // Trying every predecessor keeps a stray fault from breaking a run in two.
-fn best_link(
+fn links_to(
   i: Size,
-  links: [Link],
+  links: [Links],
   in_order: [Sighting],
   standings: [Standing],
   circumference: Length,
   percent: Tolerance,
-) -> Link {
-  claim i < in_order.size
-  claim if result.previous is some(j) {
-    j < i and is_one_turn_later(in_order[j], in_order[i], circumference, percent)
-  }
-
+) -> Links {
   sighting = in_order[i]
-  slack = circumference * percent / 100
-  oldest = in_order[..i].partition_point(it => sighting.at - it.at > circumference + slack)
-  free = if standings[i] is :free { 1 } else { 0 }
-  var best = Link { free, count: 1 }
-  for j in oldest..i {
-    off_by = (sighting.at - in_order[j].at - circumference).abs()
-    if off_by > slack { break }  // This one and the rest are too close.
-    if standings[j] is :taken { continue }
-    link = Link {
-      previous: j,
-      free: links[j].free + free,
-      count: links[j].count + 1,
-      error: links[j].error + off_by,
-    }
+  var best = Link { counted: standings[i].worth(1), size: 1 }, without_miss = best
+  for turns in 1..=2 {
+    without_miss = best
+    (from, to) = turns_before(i, turns, in_order, circumference, percent)
+    for j in from..to {
+      if standings[j] is :taken { continue }
+      before = if turns == 1 { links[j].best } else { links[j].without_miss }
+      link = Link {
+        previous: j,
+        turns,
+        counted: before.counted + standings[i].worth(turns),
+        size: before.size + 1,
+        error: before.error + (sighting.at - in_order[j].at - turns * circumference).abs(),
+      }
 
-    if link.rank() < best.rank() and in_order[j].kind == sighting.kind { best = link }
+      if link.rank() < best.rank() and in_order[j].kind == sighting.kind { best = link }
+    }
   }
 
-  best
+  Links { best, without_miss }
+}
+
+// Returns the range of indexes of the sightings that are this many turns before the one at `i`.
+fn turns_before(
+  i: Size,
+  turns: Int,
+  in_order: [Sighting],
+  circumference: Length,
+  percent: Tolerance,
+) -> (Size, Size) {
+  place = in_order[i].at - turns * circumference
+  slack = circumference * percent / 100
+  (
+    in_order[..i].partition_point(it => it.at < place - slack),
+    in_order[..i].partition_point(it => it.at <= place + slack),
+  )
 }

@@ -119,10 +119,16 @@ test "the longest run is always reported, if it's long enough" (slots: List<Slot
 data Ending { at: Int, counted: Int, is_after_miss: Bool, has_target: Bool }
 
 // Tries every run through `target`, to see whether one has enough faults that count.
-fn is_on_a_run(target: Sighting, sightings: [Sighting], size: Int) -> Bool {
+fn is_on_a_run(
+  target: Sighting,
+  sightings: [Sighting],
+  size: Int,
+  echoes: [Sighting] = [],
+) -> Bool {
   var endings = Set<Ending>()
   for next in sightings.filter(it => it.kind == target.kind).sorted_by(it => it.at) {
-    alone = Ending { at: next.at, counted: 1, is_after_miss: false, has_target: next == target }
+    counted = if echoes.has(next) { 0 } else { 1 }
+    alone = Ending { at: next.at, counted, is_after_miss: false, has_target: next == target }
     longer = endings.filter_map(it => {
       turns = try [1, 2].first_where(turns => {
         (next.at - it.at - turns * size).abs() * 100 <= size * usual.tolerance_percent
@@ -131,7 +137,7 @@ fn is_on_a_run(target: Sighting, sightings: [Sighting], size: Int) -> Bool {
       if turns == 2 and it.is_after_miss { return none }
       Ending {
         at: next.at,
-        counted: it.counted + if turns == 1 { alone.counted } else { 0 },
+        counted: it.counted + if turns == 1 { counted } else { 0 },
         is_after_miss: turns == 2,
         has_target: it.has_target or alone.has_target,
       }
@@ -200,6 +206,17 @@ test "a larger roller is named only for enough faults that are on no run of a sm
       expect repeat.sightings.count(it => not explained.has(it)) >= usual.min_occurrences
     }
   }
+}
+
+test "a roller accounts for just the faults on its runs, whichever a smaller one accounts for" (
+  seed: u64,
+) {
+  var rng = random.new(seed)
+  in_order = drawn_marks(seed, [500, 1_000]).sorted_by(it => it.at)
+  echoes = rng.sample(in_order, in_order.size / 3)
+  standings = in_order.map(it => if echoes.has(it) { Standing.echo } else { Standing.free })
+  expect on_any_run(in_order, standings, 500, usual).map(i => in_order[i])
+    == in_order.filter(it => is_on_a_run(it, in_order, 500, echoes))
 }
 
 // The places of one mark on a 500 mm roller. They're in stretches of two turns or more, with a
