@@ -1,5 +1,6 @@
 // Fills one cloth to every quota on the built server, with its faults laid out to make the reports
-// as slow and as large as they can be. Then it kills the server, and asks for those reports.
+// as slow and as large as they can be. Then it kills the server, and asks for those reports. Two
+// more cloths have faults that lead the search for repeats into dead ends.
 import exec
 import json
 import settings
@@ -54,6 +55,20 @@ fn cut(i: Int) -> Text {
   json.object().put("at_mm", 1_000).put("head", "meter-{i}").put("tail", "rest-{i + 1}").finish()
 }
 
+fn set_rollers(admin: web.Client, sizes: [Int]) {
+  rollers = List.filled_by(sizes.size, i => {
+    json.object().put("name", "{i}".pad_end(64, 'r')).put("circumference_mm", sizes[i]).finish()
+  })
+
+  _ = send(admin, "PUT", "/looms/L", "\{\"rollers\":[{rollers.join(",")}]}")
+}
+
+fn finish_cloth(admin: web.Client, loom: web.Client, cloth: Str, roll: Str) {
+  _ = send(loom, "PUT", "/cloths/{cloth}/woven", json.object().put("woven_mm", cloth_mm).finish())
+  finishing = json.object().put("finished_mm", cloth_mm).put("roll", roll)
+  _ = send(admin, "POST", "/cloths/{cloth}/finishing", finishing.put("winding", "forward").finish())
+}
+
 fn fill_cloth(admin: web.Client, loom: web.Client) {
   _ = send(loom, "POST", "/cloths", `{"id":"C"}`)
   _ = tasks.map_index(20, lane => {
@@ -61,9 +76,7 @@ fn fill_cloth(admin: web.Client, loom: web.Client) {
   })
 
   expect_over_quota(loom, "/cloths/C/events", event(0))
-  _ = send(loom, "PUT", "/cloths/C/woven", json.object().put("woven_mm", cloth_mm).finish())
-  finishing = json.object().put("finished_mm", cloth_mm).put("roll", "rest-0")
-  _ = send(admin, "POST", "/cloths/C/finishing", finishing.put("winding", "forward").finish())
+  finish_cloth(admin, loom, "C", "rest-0")
 
   // The quota of length is ten times this cloth, so the post that's refused is 1 mm over.
   for _ in 0..9 {
@@ -88,8 +101,42 @@ fn fill_cloth(admin: web.Client, loom: web.Client) {
 fn timed_get(admin: web.Client, path: Url) -> json.Doc {
   began = Clock.monotonic()
   body = admin.request(path, web.Request { max_body: 100_000_000 }).body
-  Console.print("{Str(path)}: {body.size} bytes in {Clock.monotonic() - began}")
+  took = Clock.monotonic() - began
+  Console.print("{Str(path)}: {body.size} bytes in {took}")
+  if took > 10s { panic("a report took over 10 seconds") }
   json.parse(body)
+}
+
+// Adds a cloth that has a fault at each place, and returns how many repeats its report has.
+fn repeats_among(admin: web.Client, loom: web.Client, cloth: Str, places: [Int]) -> Int {
+  _ = send(loom, "POST", "/cloths", json.object().put("id", cloth).finish())
+  finish_cloth(admin, loom, cloth, cloth)
+  _ = tasks.map_index(20, lane => {
+    for i in lane..places.size by 20 {
+      _ = send(admin, "POST", "/rolls/{cloth}/faults", fault(places[i], 1))
+    }
+  })
+
+  timed_get(admin, "/reports/rolls/{cloth}").at("repeats").decode<List<json.Tree>>().size
+}
+
+fn check_dead_ends(admin: web.Client, loom: web.Client) {
+  // The second turn's faults are in pairs, at the edge of the tolerance. Taking a run through one
+  // of a pair leaves the other with nothing to follow, though it looks the best for every later
+  // run.
+  set_rollers(admin, List.filled(20, 100_000))
+  stairs = List.filled_by(800, i => i)
+    + List.filled_by(1_600, i => 97_000 + i / 2)
+    + List.filled(1_300, 196_000)
+    + List.filled(1_300, 296_000)
+  if repeats_among(admin, loom, "stairs", stairs) != 20 * 800 { panic("a repeat was missed") }
+
+  // A larger roller's few marks lead into two long chains of a smaller one's, and only one of those
+  // can have them.
+  set_rollers(admin, [500] + List.filled(19, 1_000))
+  chains = [0, 1_025, 2_050, 3_075, 5_125, 6_150, 7_175, 8_200]
+    + List.filled_by(4_992, i => 4_100 + i * 500)
+  if repeats_among(admin, loom, "chains", chains) != 20 { panic("a repeat was missed") }
 }
 
 fn main() {
@@ -99,11 +146,7 @@ fn main() {
   login = json.object().put("name", "admin").put("password", password).finish()
   admin.auth = web.bearer_from_secret(send(admin, "POST", "/login", login).at("token").text(), url)
 
-  rollers = List.filled_by(20, i => {
-    json.object().put("name", "{i}".pad_end(64, 'r')).put("circumference_mm", 100_000 + i).finish()
-  })
-
-  _ = send(admin, "PUT", "/looms/L", "\{\"rollers\":[{rollers.join(",")}]}")
+  set_rollers(admin, List.filled_by(20, i => 100_000 + i))
   loom.auth =
     web.bearer_from_secret(send(admin, "POST", "/looms/L/key", "\{}").at("key").text(), url)
   fill_cloth(admin, loom)
@@ -123,6 +166,7 @@ fn main() {
   _ = timed_get(admin, "/rolls/rest-0/faults?limit=200")
   _ = timed_get(admin, "/cloths/C/events?limit=200")
   _ = timed_get(admin, "/cloths/C/rolls?limit=200")
+  check_dead_ends(admin, loom)
 
   if exec.stop(server, :term, 10s) is not :exited(0) { panic("the server didn't stop cleanly") }
 }
