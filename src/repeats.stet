@@ -98,13 +98,14 @@ pub fn find(sightings: [Sighting], rollers: [Roller], rule: RepeatRule) -> List<
       if it is some(smaller) and smaller * 3 < size * 2 { Standing.echo } else { Standing.free }
     })
 
-    found = runs(in_order, standings, size, rule)
+    links = link_up(in_order, standings, size, rule.tolerance_percent)
+    found = runs(links, in_order, standings, size, rule)
     if found.is_empty() { continue }
     for run in found {
       repeats.push(Repeat { roller, sightings: run.map(i => in_order[i]) })
     }
 
-    for i in on_any_run(in_order, standings, size, rule) { blamed[i] = blamed[i] else size }
+    for i in on_any_run(links, in_order, standings, size, rule) { blamed[i] = blamed[i] else size }
   }
 
   repeats
@@ -139,6 +140,7 @@ fn Standing.worth(self, turns: Int) -> Int {
 // Returns the indexes of runs that have enough sightings that count, the best one first. No
 // sighting is in two, and those that are left over don't make another.
 fn runs(
+  take links: List<Links>,
   in_order: [Sighting],
   take standings: List<Standing>,
   circumference: Length,
@@ -149,24 +151,35 @@ fn runs(
       and is_repeat(run.map(i => in_order[i]), circumference, rule)
   }
 
-  // Taking a run leaves the links out of date. They're too slow to redo for each run, so a round
-  // takes all that they still lead to, which always includes the first.
   percent = rule.tolerance_percent
-  var found = List<List<Size>>()
-  loop {
-    links = link_up(in_order, standings, circumference, percent)
-    ends =
-      List.filled_by(links.size, i => i).filter(i => links[i].best.counted >= rule.min_occurrences)
-    if ends.is_empty() { return found }
+  ends = List
+    .filled_by(links.size, i => i)
+    .filter(i => links[i].best.counted >= rule.min_occurrences)
+    .sorted_by(i => links[i].best.rank())
 
-    for end in ends.sorted_by(i => links[i].best.rank()) {
-      if standings[end] is :taken { continue }
+  // Taking a run can leave the links promising too much, but never too little. They're too slow to
+  // redo for each run, so only those on a dead end are, until that has cost as much as redoing all.
+  var found = List<List<Size>>(), wasted_steps = 0
+  for end in ends {
+    while standings[end] is not :taken and links[end].best.counted >= rule.min_occurrences {
       run = run_up_to(end, links, in_order, standings, circumference, percent)
-      if counted(run, in_order, standings, circumference) < rule.min_occurrences { continue }
-      for i in run { standings[i] = :taken }
-      found.push(run)
+      if counted(run, in_order, standings, circumference) >= rule.min_occurrences {
+        for i in run { standings[i] = :taken }
+        found.push(run)
+      } else if wasted_steps < in_order.size {
+        for i in run {
+          links[i] = links_to(i, links, in_order, standings, circumference, percent)
+        }
+
+        wasted_steps += run.size
+      } else {
+        links = link_up(in_order, standings, circumference, percent)
+        wasted_steps = 0
+      }
     }
   }
+
+  found
 }
 
 fn counted(run: [Size], in_order: [Sighting], standings: [Standing], circumference: Length) -> Int {
@@ -187,6 +200,7 @@ fn counted(run: [Size], in_order: [Sighting], standings: [Standing], circumferen
 // Returns the index of each sighting that's on any run with enough that count. That's more than
 // `runs` has, since where marks lie close together, its runs may leave a few of them over.
 fn on_any_run(
+  links: [Links],
   in_order: [Sighting],
   standings: [Standing],
   circumference: Length,
@@ -209,7 +223,6 @@ fn on_any_run(
     }
   }
 
-  links = link_up(in_order, standings, circumference, percent)
   List.filled_by(in_order.size, i => i).filter(i => {
     max(links[i].best.counted + by_one[i], links[i].without_miss.counted + by_two[i])
       >= rule.min_occurrences
