@@ -87,6 +87,11 @@ A fault is due the most points of any band that its length reaches, and a long o
 at a time. A roll is `first`, `second` or `reject`, by its points per 100 m. NOTES.md has the finer
 rules, and the limits.
 
+A repeat can pass over one missed turn of a roller, but not over two in a row, and not in two gaps
+running. The mark after a missed turn doesn't count toward `min_occurrences`. Where more marks are missed,
+the cloth can't settle which roller it was, since every other mark of a 500 mm roller looks just like the
+marks of a 1,000 mm one. The report may then name the larger roller or none, so check the smaller one too.
+
 ## What's proved
 
 About the reports:
@@ -103,10 +108,12 @@ About the reports:
 - **Grades** follow the mill's own limits exactly, with no error from rounding. A roll's report has
   the same grade as its line in the list, and its faults' points add up to its own.
 - **Reversing a roll keeps its grade,** and neither that nor a cut changes a loom's total.
-- **Repeats are genuine.** Each has at least the mill's number of occurrences, which is 3 or more. They
-  are of one kind, and each gap is within the mill's tolerance of the roller's circumference. That the
-  search is given the right faults and rollers, finds a repeat which is there, and doesn't name a larger
-  roller for a smaller one's marks, is only tested.
+- **Repeats are genuine.** A repeat's marks are of one kind. Each gap is one turn of the roller or two,
+  to within the mill's tolerance of one turn, and never two twice running. Leaving out each mark that
+  follows a missed turn, it has at least the mill's number, which is 3 or more. Its `spacing_mm` is
+  within that tolerance too. That the search is given the right faults and rollers, finds a repeat which
+  is there, and doesn't name a larger roller for a smaller one's marks, is only tested. So is the exact
+  spacing.
 - **A likely event's distance** is within the mill's reach. That it's the right event, at that
   distance, is only tested.
 
@@ -141,8 +148,10 @@ only checked. That a roll lies within its cloth is only proved, of a mill that b
 - **That the routes accept good requests, and send the right answers.** src/agreement.tests sends drawn
   cuts, rewindings, faults, events, rollers and standards through them. After each step it compares the
   reports with a plain model, src/plain_mill.tests. Its looms have one roller each, so through the
-  routes, several rollers, periods and paging have only examples. src/repeats.tests draws marks for two
-  rollers.
+  routes, several rollers, periods and paging have only examples. src/repeats.tests draws marks for
+  several rollers, with some of them missed.
+- **That a roll's report comes within 10 seconds.** test/largest.stet asks for it on cloths that have
+  the most faults allowed, laid out to be slow.
 - **Who else may use each route,** including who issues keys and adds people.
 - **That no event lies past its cloth's end,** and the quotas.
 - **That acknowledged writes survive** crashes, power losses and disk faults, and that a retry within a

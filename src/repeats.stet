@@ -74,6 +74,15 @@ pub fn Repeat.spacing(self) -> Int {
 
   var turns = 0
   for i in 1..@sightings.size {
+    invariant turns >= i - 1
+    invariant every rule: RepeatRule {
+      size = @roller.circumference_mm
+      slack = size * rule.tolerance_percent / 100
+      if @is_evenly_spaced(rule) {
+        turns * (size - slack) <= @sightings[i - 1].at - @sightings[0].at <= turns * (size + slack)
+      }
+    }
+
     turns += turns_between(@sightings[i - 1], @sightings[i], @roller.circumference_mm)
   }
 
@@ -122,6 +131,12 @@ spec fn is_genuine(
     and repeat.is_evenly_spaced(rule)
 }
 
+spec fn is_in_order(sightings: [Sighting]) -> Bool {
+  every i in 0..sightings.size {
+    every j in i..sightings.size { sightings[i].at <= sightings[j].at }
+  }
+}
+
 spec fn is_run(run: [Size], in_order: [Sighting], circumference: Int, percent: Int) -> Bool {
   (every index in run { index < in_order.size })
     and is_spaced_by_turns(run.map(i => in_order[i]), circumference, percent)
@@ -146,6 +161,7 @@ fn runs(
   circumference: Length,
   rule: RepeatRule,
 ) -> List<List<Size>> {
+  proved require is_in_order(in_order)
   claim every run in result {
     (every index in run { index < in_order.size })
       and is_repeat(run.map(i => in_order[i]), circumference, rule)
@@ -182,9 +198,22 @@ fn runs(
   found
 }
 
+// How many of a run's sightings count.
 fn counted(run: [Size], in_order: [Sighting], standings: [Standing], circumference: Length) -> Int {
+  claim every percent: Tolerance {
+    if is_run(run, in_order, circumference, percent) {
+      result <= marks_that_count(run.map(i => in_order[i]), run.size, circumference, percent)
+    }
+  }
+
   var total = 0
   for k, i in run {
+    invariant every percent: Tolerance {
+      if is_run(run, in_order, circumference, percent) {
+        total <= marks_that_count(run.map(j => in_order[j]), k, circumference, percent)
+      }
+    }
+
     turns = if k == 0 {
       1
     } else {
@@ -238,10 +267,23 @@ fn run_up_to(
   circumference: Length,
   percent: Tolerance,
 ) -> List<Size> {
+  require end < in_order.size
+  proved require is_in_order(in_order)
   claim is_run(result, in_order, circumference, percent)
 
   var run = List<Size>(), next: Size? = end, is_before_miss = false
   while next is some(i) {
+    // With the next sighting, it's still a run.
+    invariant is_run(
+      (if next is some(j) { run + [j] } else { run }).reversed(),
+      in_order,
+      circumference,
+      percent,
+    )
+    invariant if next is some(j) and run.last() is some(later) and not is_before_miss {
+      is_turns_later(1, in_order[j], in_order[later], circumference, percent)
+    }
+
     run.push(i)
     choices = links_to(i, links, in_order, standings, circumference, percent)
     link = if is_before_miss { choices.without_miss } else { choices.best }
@@ -261,6 +303,20 @@ data Link {
   counted: Int = 0,
   size: Int = 0,
   error: Int = 0,
+}
+
+spec fn Link.leads_to(
+  self,
+  i: Size,
+  in_order: [Sighting],
+  circumference: Int,
+  percent: Int,
+) -> Bool {
+  if @previous is some(j) {
+    j < i < in_order.size
+      and 1 <= @turns <= 2
+      and is_turns_later(@turns, in_order[j], in_order[i], circumference, percent)
+  }
 }
 
 // The lower, the better.
@@ -299,10 +355,16 @@ fn links_to(
   circumference: Length,
   percent: Tolerance,
 ) -> Links {
+  claim i < in_order.size and result.without_miss.turns != 2
+  claim if is_in_order(in_order) {
+    result.best.leads_to(i, in_order, circumference, percent)
+      and result.without_miss.leads_to(i, in_order, circumference, percent)
+  }
+
   sighting = in_order[i]
   var best = Link { counted: standings[i].worth(1), size: 1 }, without_miss = best
   for turns in 1..=2 {
-    without_miss = best
+    if turns == 2 { without_miss = best }
     (from, to) = turns_before(i, turns, in_order, circumference, percent)
     for j in from..to {
       if standings[j] is :taken { continue }
