@@ -134,6 +134,52 @@ test "of two stops at one place, the likely one is the first, on whichever side 
   })
 }
 
+// The likely events of a roll's first fault.
+fn likely_events(mill: Mill, roll: Str) -> List<Text> {
+  report = mill.manager.get("/reports/rolls/{roll}")
+  List.filled_by(report.int_at("faults.0.likely_events.size"), i => {
+    event = "faults.0.likely_events.{i}"
+    (kind, near) = (report.text_at("{event}.kind"), report.text_at("{event}.near"))
+    "{kind} at {report.int_at("{event}.at_mm")}, {report.int_at("{event}.distance_mm")} from the {near}"
+  })
+}
+
+// R1 is wound backward, and has a broken end that was woven from 12 m to 14 m, 50 mm before a stop.
+fn roll_with_broken_end(mill: Mill) {
+  finished_cloth(mill, "C1", "R1")
+  _ = mill.loom.post("/cloths/C1/events", `{"kind":"stop","at_mm":14050}`)
+  _ = mill.inspector.put("/rolls/R1/winding", `{"winding":"backward"}`)
+  fault = mill.inspector.post("/rolls/R1/faults", fault_at("broken_end", 68_800, 1_600))
+  expect fault.int_at("woven_from_mm") == 12_000 and fault.int_at("woven_to_mm") == 14_000
+}
+
+test "a broken end is traced to the stop at its end, however the roll is wound or cut" {
+  with_server(() => {
+    mill = open_mill()
+    roll_with_broken_end(mill)
+    traced = likely_events(mill, "R1")
+    expect traced == ["stop at 14050, 50 from the end"]
+
+    expect mill.inspector.put("/rolls/R1/winding", `{"winding":"forward"}`).status() == 200
+    expect mill.inspector.post("/rolls/R1/cut", cut_at(10_000, "A", "B")).status() == 201
+    expect ["R1", "A", "B"].all(roll => likely_events(mill, roll) == traced)
+  })
+}
+
+test "an event near a fault's start displaces a nearer one at its end, but only of its own kind" {
+  with_server(() => {
+    mill = open_mill()
+    roll_with_broken_end(mill)
+    _ = mill.loom.post("/cloths/C1/events", `{"kind":"yarn_change","at_mm":11900}`)
+    expect likely_events(mill, "R1")
+      == ["stop at 14050, 50 from the end", "yarn_change at 11900, 100 from the start"]
+
+    _ = mill.loom.post("/cloths/C1/events", `{"kind":"stop","at_mm":12200}`)
+    expect likely_events(mill, "R1")
+      == ["yarn_change at 11900, 100 from the start", "stop at 12200, 200 from the start"]
+  })
+}
+
 test "a repeat takes the mill's own number of occurrences, within its own tolerance" {
   with_server(() => {
     mill = open_mill()
