@@ -4,7 +4,8 @@ import json { Json }
 import random { Rng }
 import server/scenarios { kill, power_loss, Reply, start, TestClient }
 import ./plain_mill {
-  Band, Cloth, Event, Fault, Grade, Limits, Penalties, RepeatRule, Roll, Run, Standard, Total,
+  Band, Cause, Cloth, Event, Fault, Grade, Limits, Penalties, RepeatRule, Roll, Run, Standard,
+  Total,
 }
 import ./scenes { cut_at, loom_with_key, Mill, open_mill, with_server }
 
@@ -235,18 +236,12 @@ fn Day.check_points(self, cloth: Cloth, roll: Roll, report: Reply) {
   })
 }
 
-data SeenCause is Json { id: Text, kind: Text, at_mm: Int, distance_mm: Int }
-data Traced is Json { id: Text, likely_events: List<SeenCause>, likely_rollers: List<Text> }
+data Traced is Json { id: Text, likely_events: List<Cause>, likely_rollers: List<Text> }
 
 fn Day.check_events(self, cloth: Cloth, report: Reply) {
   for traced in list_at<Traced>(report, "faults") {
     fault = cloth.faults.first_where(it => it.id == traced.id) else panic("an unknown fault")
-    causes = traced.likely_events
-    events = causes.map(it => Event { id: it.id, kind: it.kind, at_mm: it.at_mm })
-    expect events.sorted_by(it => it.kind[..])
-      == cloth.likely_events(fault, @standard.event_reach_mm)
-    expect causes.map(it => it.distance_mm)
-      == causes.map(it => (it.at_mm - cloth.as_woven(fault.first)).abs()).sorted()
+    expect traced.likely_events == cloth.likely_events(fault, @standard.event_reach_mm)
   }
 }
 

@@ -23,7 +23,7 @@ pub data Fault { id: Text, kind: Text, first: Int, last: Int }
 
 pub data Roll { id: Text, tape: List<Int>, is_turned: Bool, is_cut: Bool = false }
 
-pub data Event is Json { id: Text, kind: Text, at_mm: Int }
+pub data Event { id: Text, kind: Text, at_mm: Int }
 
 pub data Cloth {
   id: Text,
@@ -125,17 +125,24 @@ pub fn total(loom: Str, cloths: [Cloth], table: Penalties) -> Total {
   }
 }
 
-// Of two that are as near, it's the earlier, or at one place, the one that was posted first.
-pub fn Cloth.likely_events(self, fault: Fault, reach_mm: Int) -> List<Event> {
-  at = @as_woven(fault.first)
-  var likely = List<Event>()
-  for kind in ["stop", "yarn_change"] {
-    near = @events.filter(event => event.kind == kind and (event.at_mm - at).abs() <= reach_mm)
-    best = near.min_by(event => ((event.at_mm - at).abs(), event.at_mm)) else continue
-    likely.push(best)
+pub data Cause is Json { id: Text, kind: Text, at_mm: Int, near: Text, distance_mm: Int }
+
+// Any event near the start comes before one near the end. Of two that are as near, it's the
+// earlier, or at one place, the one that was posted first.
+pub fn Cloth.likely_events(self, fault: Fault, reach_mm: Int) -> List<Cause> {
+  var in_reach = List<Cause>()
+  for (near, at) in [("start", @as_woven(fault.first)), ("end", @as_woven(fault.last + 1))] {
+    causes = @events.map(it => {
+      Cause { id: it.id, kind: it.kind, at_mm: it.at_mm, near, distance_mm: (it.at_mm - at).abs() }
+    })
+
+    in_reach +=
+      causes.filter(it => it.distance_mm <= reach_mm).sorted_by(it => (it.distance_mm, it.at_mm))
   }
 
-  likely
+  ["stop", "yarn_change"]
+    .filter_map(kind => copy in_reach.first_where(it => it.kind == kind))
+    .sorted_by(it => it.distance_mm)
 }
 
 // Faults of one kind, each a turn or two of a roller after the last. `from` and `to` are as woven.
