@@ -14,8 +14,6 @@
   none of them, as from a finishing machine, isn't reported.
 - **Should the tolerance allow for rounding?** Here it doesn't. At 1%, a roller under 100 mm has to
   match to the millimeter, so after shrinkage its marks can be missed.
-- **Can an event at a fault's end be its cause?** Here only its beginning counts. So a broken end that
-  runs for 2 m until the loom stops isn't traced to that stop.
 - **Should a roll that nobody has inspected have a grade?** Here it's graded on the faults posted so far,
   so it's of the first grade, and its cloth lowers its loom's points per 100 m.
 - **Is a day long enough for a retry?** After that, a fault or an event is posted again, as it would be
@@ -36,6 +34,7 @@
    cloth.
 7. Whatever the service has acknowledged is still there after a crash.
 8. Every report goes by the mill's standard as it is now.
+9. A likely event is within the mill's reach of the end of the fault that its `near` names.
 
 ## Other rules
 - A cloth can't be finished before its loom has posted its length, or be longer than it was woven.
@@ -51,9 +50,10 @@
   that was posted first.
 - A cloth that was started exactly at a period's `from` is in it, and one at its `before` isn't.
 - Points per 100 m are rounded up.
-- A fault's likely events are the nearest stop and the nearest yarn change within reach of where it
-  begins as woven, on either side. Of two that are as near, it's the earlier, or at one place, the
-  one that was posted first.
+- A fault's likely events are the nearest stop and the nearest yarn change within reach of its
+  `woven_from_mm`, on either side. For a kind that has none there, it's the nearest within reach of its
+  `woven_to_mm`. Of two that are as near, it's the earlier, or at one place, the one that was posted
+  first. They're listed nearest first, or the stop first if they're as near.
 - A repeat is faults of one kind, anywhere in one cloth. Each gap is one turn of a roller or two, but
   never two twice running. The tolerance can be 1% to 10%, and is of one turn for either gap.
 - The mark that follows a missed turn, as woven, is in the repeat and in its `occurrences`, and names the

@@ -87,6 +87,10 @@ A fault is due the most points of any band that its length reaches, and a long o
 at a time. A roll is `first`, `second` or `reject`, by its points per 100 m. NOTES.md has the finer
 rules, and the limits.
 
+A fault has up to one likely stop and one likely yarn change. Each is looked for within `event_reach_mm`
+of where the fault starts as woven, and failing that, of where it ends. Its `near` says which, `start` or
+`end`, and its `distance_mm` is measured from there.
+
 A repeat can pass over one missed turn of a roller, but not over two in a row, and not in two gaps
 running. The mark after a missed turn doesn't count toward `min_occurrences`. Where more marks are missed,
 the cloth can't settle which roller it was, since every other mark of a 500 mm roller looks just like the
@@ -114,8 +118,8 @@ About the reports:
   within that tolerance too. That the search is given the right faults and rollers, finds a repeat which
   is there, and doesn't name a larger roller for a smaller one's marks, is only tested. So is the exact
   spacing.
-- **A likely event's distance** is within the mill's reach. That it's the right event, at that
-  distance, is only tested.
+- **A likely event** is within the mill's reach of the end of the fault that its `near` names, and
+  `distance_mm` is how far from it. That an event in reach is found, and is the right one, is only tested.
 
 About places in the cloth:
 

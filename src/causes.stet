@@ -1,9 +1,11 @@
 // Which of the loom's events are the likely causes of a fault.
+import json { Json }
 import ./state { Event, EventKind, State }
 import ./units { Position }
 
 // A cloth's events of one kind, in the order that they were woven, and then posted.
-data Track { ids: List<Text>, events: List<Event>, places: List<Position> }
+type Track { ids: List<Text>, events: List<Event>, places: List<Position> }
+  claim @places == @events.map(event => event.at_mm)
 
 pub type LoomLog { tracks: List<Track> }
 
@@ -21,20 +23,31 @@ pub fn LoomLog.new(state: State, cloth: Str) -> LoomLog {
   LoomLog { tracks }
 }
 
-pub data Cause { id: Text, event: Event, distance_mm: Int }
+// The end of a fault, as woven, that an event's distance is measured from.
+pub type Near = start | end
+pub Near is Json
 
-// Returns the nearest event of each kind that's within reach of where a fault begins, nearest
-// first. A loom is often stopped to change its yarn, and then the stop shouldn't hide the change.
-pub fn LoomLog.causes(self, woven_at: Position, reach_mm: Position) -> List<Cause> {
-  claim every cause in result { cause.distance_mm <= reach_mm }
+pub data Cause { id: Text, event: Event, near: Near, distance_mm: Int }
+
+// Returns the likeliest event of each kind for a fault that was woven between `from` and `to`,
+// nearest first. A loom is often stopped to change its yarn, and then the stop shouldn't hide the
+// change.
+pub fn LoomLog.causes(self, from: Position, to: Position, reach_mm: Position) -> List<Cause> {
+  claim every cause in result {
+    cause.distance_mm == (cause.event.at_mm - if cause.near is :start { from } else { to }).abs()
+      and cause.distance_mm <= reach_mm
+  }
 
   found = @tracks.filter_map(track => {
-    index = try nearest(track.places, woven_at, reach_mm)
-    distance_mm = (track.places[index] - woven_at).abs()
-    Cause { id: track.ids[index], event: track.events[index], distance_mm }
+    track.cause(:start, from, reach_mm) else track.cause(:end, to, reach_mm)
   })
 
   found.sorted_by(cause => cause.distance_mm)
+}
+
+fn Track.cause(self, near: Near, at: Position, reach_mm: Position) -> Cause? {
+  index = try nearest(@places, at, reach_mm)
+  Cause { id: @ids[index], event: @events[index], near, distance_mm: (@places[index] - at).abs() }
 }
 
 // A tie goes to the earlier event, since a cause comes before its effect.

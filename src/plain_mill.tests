@@ -136,8 +136,9 @@ pub fn Cloth.likely_events(self, fault: Fault, reach_mm: Int) -> List<Cause> {
       Cause { id: it.id, kind: it.kind, at_mm: it.at_mm, near, distance_mm: (it.at_mm - at).abs() }
     })
 
-    in_reach +=
-      causes.filter(it => it.distance_mm <= reach_mm).sorted_by(it => (it.distance_mm, it.at_mm))
+    in_reach += causes
+      .filter(it => it.distance_mm <= reach_mm)
+      .sorted_by(it => (it.distance_mm, it.at_mm))
   }
 
   ["stop", "yarn_change"]

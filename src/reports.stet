@@ -4,7 +4,7 @@ import format { Flat }
 import json { Json }
 import server/http { Request, Staff }
 import server/verbs { Verbs }
-import ./causes { Cause, LoomLog }
+import ./causes { Cause, LoomLog, Near }
 import ./cloths { EventView }
 import ./faults { FaultView }
 import ./geometry { Span, Winding }
@@ -148,7 +148,12 @@ fn list_grades(_: Staff<Text>, request: Request, wanted: WantedRolls) -> Page<Ro
   })
 }
 
-data EventCause is Json { event: Flat<EventView>, distance_mm: Int }
+data EventCause is Json { event: Flat<EventView>, near: Near, distance_mm: Int }
+
+spec fn EventCause.is_within(self, reach_mm: Int, fault: FaultView) -> Bool {
+  place = if @near is :start { fault.woven_from_mm } else { fault.woven_to_mm }
+  @distance_mm == (@event.value.at_mm - place).abs() and @distance_mm <= reach_mm
+}
 
 data FaultReport is Json {
   fault: Flat<FaultView>,
@@ -188,7 +193,9 @@ fn roll_report(state: State, id: Str, roll: Roll) -> RollReport {
   claim result.faults.sum(it => it.points) == result.grade.value.points
   claim every repeat in result.repeats { repeat.follows(state.standard().repeats) }
   claim every fault in result.faults {
-    every cause in fault.likely_events { cause.distance_mm <= state.standard().event_reach_mm }
+    every cause in fault.likely_events {
+      cause.is_within(state.standard().event_reach_mm, fault.fault.value)
+    }
   }
 
   standard = state.standard()
@@ -208,7 +215,7 @@ fn roll_report(state: State, id: Str, roll: Roll) -> RollReport {
   log = LoomLog(state, roll.cloth)
   reports = scored.map(it => {
     shown = faults.view(it.id, it.fault, roll.piece, shrinkage) else panic("it was scored here")
-    events = log.causes(shown.woven_from_mm, standard.event_reach_mm)
+    events = log.causes(shown.woven_from_mm, shown.woven_to_mm, standard.event_reach_mm)
     FaultReport {
       fault: Flat(shown),
       points: it.points,
@@ -240,7 +247,7 @@ fn repeats_in_cloth(state: State, roll: Roll, rule: RepeatRule) -> List<Repeat> 
 
 fn cause_view(cause: Cause) -> EventCause {
   event = cloths.event_view(cause.id, cause.event)
-  EventCause { event: Flat(event), distance_mm: cause.distance_mm }
+  EventCause { event: Flat(event), near: cause.near, distance_mm: cause.distance_mm }
 }
 
 fn repeat_view(repeat: Repeat) -> RepeatView {

@@ -107,6 +107,17 @@ test "every report follows the mill's own cap, bands and grade limits" {
   })
 }
 
+// The likely events of a roll's first fault.
+fn likely_events(mill: Mill, roll: Str) -> List<Text> {
+  report = mill.manager.get("/reports/rolls/{roll}")
+  List.filled_by(report.int_at("faults.0.likely_events.size"), i => {
+    event = "faults.0.likely_events.{i}"
+    (kind, near) = (report.text_at("{event}.kind"), report.text_at("{event}.near"))
+    (at, distance) = (report.int_at("{event}.at_mm"), report.int_at("{event}.distance_mm"))
+    "{kind} at {at}, {distance} from the {near}"
+  })
+}
+
 test "an event is a likely cause only within the mill's own reach" {
   with_server(() => {
     mill = open_mill()
@@ -115,9 +126,18 @@ test "an event is a likely cause only within the mill's own reach" {
     _ = mill.loom.post("/cloths/C1/events", `{"kind":"yarn_change","at_mm":10100}`)
     _ = mill.inspector.post("/rolls/R1/faults", fault_at("bar", 8_000, 1))  // woven at 10 m
 
-    for (from, to, count) in [(200, 300, 2), (300, 299, 1), (299, 100, 1), (100, 99, 0)] {
+    change = "yarn_change at 10100, 100 from the start"
+    reaches: List<(Int, Int, List<Text>)> = [
+      (200, 300, [change, "stop at 9700, 300 from the start"]),
+      (300, 299, [change]),
+      (299, 100, [change]),
+      (100, 99, ["yarn_change at 10100, 99 from the end"]),
+      (99, 98, []),
+    ]
+
+    for (from, to, likely) in reaches {
       change_standard(mill, "event_reach_mm", from, to)
-      expect mill.manager.get("/reports/rolls/R1").int_at("faults.0.likely_events.size") == count
+      expect likely_events(mill, "R1") == likely
     }
   })
 }
@@ -131,16 +151,6 @@ test "of two stops at one place, the likely one is the first, on whichever side 
     _ = mill.inspector.post("/rolls/R1/faults", fault_at("bar", each(7_996, 8_000, 8_004), 1))
     expect mill.manager.get("/reports/rolls/R1").text_at("faults.0.likely_events.0.note")
       == "weft break"
-  })
-}
-
-// The likely events of a roll's first fault.
-fn likely_events(mill: Mill, roll: Str) -> List<Text> {
-  report = mill.manager.get("/reports/rolls/{roll}")
-  List.filled_by(report.int_at("faults.0.likely_events.size"), i => {
-    event = "faults.0.likely_events.{i}"
-    (kind, near) = (report.text_at("{event}.kind"), report.text_at("{event}.near"))
-    "{kind} at {report.int_at("{event}.at_mm")}, {report.int_at("{event}.distance_mm")} from the {near}"
   })
 }
 

@@ -8,7 +8,8 @@ import ./scoring { PenaltyTable }
 import ./state { database }
 import ./units { Position }
 
-// An event is a likely cause of a fault that begins within `event_reach_mm` of it, as woven.
+// An event is a likely cause of a fault that begins or ends within `event_reach_mm` of it, as
+// woven.
 pub data Standard {
   penalties: PenaltyTable,
   grade_limits: GradeLimits,
