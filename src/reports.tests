@@ -405,3 +405,23 @@ test "a cloth that's started just as one period ends counts in the next, and onl
     expect mill.manager.get("/reports/looms?from={time}").int_at("items.0.cloths") == 1
   })
 }
+
+test "a mistyped filter is refused, and doesn't give the totals for all time" {
+  with_server(() => {
+    mill = open_mill()
+    faulty_roll(mill)
+    for (path, name) in [
+      ("/reports/looms?to=2020-01-01T00:00:00Z", "to"),
+      ("/reports/rolls?lom=L1", "lom"),
+      ("/cloths?loom=L1", "loom"),
+    ] {
+      reply = mill.manager.get(path)
+      expect reply.status() == 400 and reply.text_at("error") == "bad_request"
+      expect reply.text_at("message").starts_with("{name}: ")
+    }
+
+    for path in ["/reports/looms?before=2020-01-01T00:00:00Z&limit=5", "/reports/rolls?loom=L1"] {
+      expect mill.manager.get(path).status() == 200
+    }
+  })
+}
