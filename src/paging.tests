@@ -50,3 +50,62 @@ test "paging through a list gives each of its items once" {
     }
   })
 }
+
+// Each list, and the filters that README.md gives it.
+const lists: List<(Text, List<Text>)> = [
+  ("/people", []),
+  ("/looms", []),
+  ("/cloths", []),
+  ("/cloths/C1/events", []),
+  ("/cloths/C1/rolls", []),
+  ("/rolls/R1/faults", []),
+  ("/reports/rolls", ["loom"]),
+  ("/reports/looms", ["from", "before"]),
+]
+
+const likely_names: List<Text> = [
+  "cursor", "limit", "loom", "from", "before", "id", "Limit", "loom[]",
+]
+
+type QueryName = Text where 1 <= it.size <= 40
+
+test "each list takes just its own query names, and says which other it was sent" (
+  drawn: QueryName,
+) {
+  with_server(() => {
+    mill = open_mill()
+    finished_cloth(mill, "C1", "R1")
+    for (path, filters) in lists {
+      for name in likely_names + [drawn] {
+        sent = name.percent_encode()
+        if name is "cursor" | "limit" or filters.has(name) {
+          value = if name == "limit" { "5" } else { "" }
+          expect mill.manager.get("{path}?{sent}={value}").status() == 200
+          continue
+        }
+
+        for query in [sent, "{sent}=", "limit=5&{sent}=L1", "{sent}=L1&cursor="] {
+          reply = mill.manager.get("{path}?{query}")
+          expect reply.status() == 400 and reply.text_at("error") == "bad_request"
+          expect reply.text_at("message").contains(name)
+        }
+      }
+    }
+  })
+}
+
+test "a filter is applied or refused, however it's written" {
+  with_server(() => {
+    mill = open_mill()
+    finished_cloth(mill, "C1", "R1")
+    for query in ["%6Coom=L2", "&&loom=L2&"] {
+      expect mill.manager.get("/reports/rolls?{query}").int_at("items.size") == 0
+    }
+
+    for query in [
+      "loom=L1&loom=L2", "limit=5;loom=L2", "?loom=L2", "+loom=L2", "loom%3DL2", "=L2",
+    ] {
+      expect mill.manager.get("/reports/rolls?{query}").status() == 400
+    }
+  })
+}
