@@ -35,6 +35,7 @@
 7. Whatever the service has acknowledged is still there after a crash.
 8. Every report goes by the mill's standard as it is now.
 9. A likely event is within the mill's reach of the end of the fault that its `near` names.
+10. No list answers as if it had applied a filter that it ignored.
 
 ## Other rules
 - A cloth can't be finished before its loom has posted its length, or be longer than it was woven.
@@ -49,6 +50,8 @@
 - Where faults share a cap, the one that was woven first is charged first, or at one place, the one
   that was posted first.
 - A cloth that was started exactly at a period's `from` is in it, and one at its `before` isn't.
+- A filter that's left blank, as in `?before=`, is the same as none. Only lists refuse a query name, and
+  they name the first that they don't take.
 - Points per 100 m are rounded up.
 - A fault's likely events are the nearest stop and the nearest yarn change within reach of its
   `woven_from_mm`, on either side. For a kind that has none there, it's the nearest within reach of its

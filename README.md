@@ -65,7 +65,8 @@ inspector may. A field with a `?` may be left out.
 | | `DELETE /cloths/:id/events/:event` | Strikes out a wrong event |
 | | `GET`, `POST /people`, `DELETE /people/:id` | `name`, `password`, `role` (`inspector`, `manager` or `admin`) |
 
-A list is `{"items": […], "next": …}`. Pass `next` as `?cursor=`, and up to 200 as `?limit=`. A
+A list is `{"items": […], "next": …}`. Pass `next` as `?cursor=`, and up to 200 as `?limit=`. A list
+refuses a query name that it doesn't take, with 400 `bad_request` and that name in the message. A
 refusal is `{"error": CODE, "message": …}`. Send an `Idempotency-Key` header with a fault or an
 event, so that a retry within a day doesn't post it twice.
 
@@ -156,6 +157,8 @@ only checked. That a roll lies within its cloth is only proved, of a mill that b
   several rollers, with some of them missed.
 - **That a roll's report comes within 10 seconds.** test/largest.stet asks for it on cloths that have
   the most faults allowed, laid out to be slow.
+- **That a list refuses a query name that it doesn't take.** A list that skips that check doesn't
+  compile, but the check itself is only tested.
 - **Who else may use each route,** including who issues keys and adds people.
 - **That no event lies past its cloth's end,** and the quotas.
 - **That acknowledged writes survive** crashes, power losses and disk faults, and that a retry within a

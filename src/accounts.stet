@@ -4,7 +4,7 @@ import server/account
 import server/http { Anyone, Created, NoLimit, Reply, Request, Response, SignedIn, Staff }
 import server/members
 import server/verbs { Verbs }
-import ./paging { Page, Paging }
+import ./paging { CheckedQuery, Page, Paging }
 import ./state { database, Role }
 
 pub fn add_routes(edit router: http.Router<Text>) {
@@ -63,9 +63,10 @@ fn add_person(manager: Staff<Text>, request: Request, new: NewPerson) -> Respons
   })
 }
 
-fn list_people(_: Staff<Text>, paging: Paging) -> Page<PersonView> {
+fn list_people(_: Staff<Text>, request: Request, paging: Paging) -> Page<PersonView> {
+  query = CheckedQuery(request, paging)
   page = database.members().list(paging.cursor, paging.limit)
-  Page { items: page.items.map(member => view(member)), next: page.next }
+  query.page(page.items.map(member => view(member)), page.next)
 }
 
 // Only someone of a higher role may do this. What the person posted stays, since it's the mill's.

@@ -3,7 +3,7 @@ import error
 import json { Json }
 import server/http { Request, Response, SignedIn, Staff }
 import server/verbs { Verbs }
-import ./paging { Page, Paging }
+import ./paging { CheckedQuery, Page, Paging }
 import ./state { Cloth, database, Event, EventKind }
 import ./units { Label }
 
@@ -28,9 +28,10 @@ pub fn view(id: Str, cloth: Cloth) -> ClothView {
 }
 
 fn list_cloths(_: SignedIn<Text>, request: Request, paging: Paging) -> Page<ClothView> {
+  query = CheckedQuery(request, paging)
   database.read(request, state => {
     page = state.cloths.all().page(paging.cursor, paging.limit, (id, cloth) => view(id, cloth))
-    Page { items: page.items, next: page.next }
+    query.page(page.items, page.next)
   })
 }
 
@@ -46,11 +47,12 @@ pub fn event_view(id: Str, event: Event) -> EventView {
 }
 
 fn list_events(_: SignedIn<Text>, request: Request, id: Label, paging: Paging) -> Page<EventView> {
+  query = CheckedQuery(request, paging)
   database.read(request, state => {
     if not state.cloths.has(id) { fail error.not_found() }
     events = state.events.all_by(it => it.place).under(id)
     page = events.page(paging.cursor, paging.limit, (key, event) => event_view(key.1, event))
-    Page { items: page.items, next: page.next }
+    query.page(page.items, page.next)
   })
 }
 

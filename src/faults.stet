@@ -4,7 +4,7 @@ import json { Json }
 import server/http { Created, Reply, Request, Response, SignedIn }
 import server/verbs { Verbs }
 import ./geometry { Piece, Shrinkage, Span, Winding }
-import ./paging { Page, Paging }
+import ./paging { CheckedQuery, Page, Paging }
 import ./state { database, Fault, Role, State }
 import ./units { FaultKind, Label, Length, meter, Note, Position }
 
@@ -87,6 +87,7 @@ fn check_quota(state: State, cloth: Str) {
 }
 
 fn list_faults(_: SignedIn<Text>, request: Request, id: Label, paging: Paging) -> Page<FaultView> {
+  query = CheckedQuery(request, paging)
   database.read(request, state => {
     roll = error.found(state.rolls.get(id))
     shrinkage = state.shrinkage_of(roll)
@@ -94,7 +95,7 @@ fn list_faults(_: SignedIn<Text>, request: Request, id: Label, paging: Paging) -
       view(key.1, fault, roll.piece, shrinkage)
     })
 
-    Page { items: page.items, next: page.next }
+    query.page(page.items, page.next)
   })
 }
 

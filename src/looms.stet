@@ -8,7 +8,7 @@ import server/http { Request, Response, SignedIn, Staff }
 import server/members
 import server/saved_state { Tx }
 import server/verbs { Verbs }
-import ./paging { Page, Paging }
+import ./paging { CheckedQuery, Page, Paging }
 import ./state { database, Loom, Rollers }
 import ./units { Label }
 
@@ -23,11 +23,12 @@ data LoomSetup is Json { rollers: Rollers }
 data LoomView is Json { id: Text, rollers: Rollers }
 
 fn list_looms(_: SignedIn<Text>, request: Request, paging: Paging) -> Page<LoomView> {
+  query = CheckedQuery(request, paging)
   database.read(request, state => {
     page = state.looms.all()
       .page(paging.cursor, paging.limit, (id, loom) => { LoomView { id, rollers: loom.rollers } })
 
-    Page { items: page.items, next: page.next }
+    query.page(page.items, page.next)
   })
 }
 

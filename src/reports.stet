@@ -9,7 +9,7 @@ import ./cloths { EventView }
 import ./faults { FaultView }
 import ./geometry { Span, Winding }
 import ./grading { Grade }
-import ./paging { Page, PageSize }
+import ./paging { CheckedQuery, Page, PageSize }
 import ./repeats { Repeat, RepeatRule, Sighting }
 import ./scoring { Flaw, most_points, PenaltyTable }
 import ./standard { Standard }
@@ -137,6 +137,7 @@ pub proof fn grade_ignores_winding(
 data WantedRolls is http.Query { loom: Label? = none, cursor: Text = "", limit: PageSize = 50 }
 
 fn list_grades(_: Staff<Text>, request: Request, wanted: WantedRolls) -> Page<RollGrade> {
+  query = CheckedQuery(request, wanted)
   database.read(request, state => {
     page = state.rolls.all().page(wanted.cursor, wanted.limit, (id, roll) => {
       if roll.is_cut() { return none }
@@ -144,7 +145,7 @@ fn list_grades(_: Staff<Text>, request: Request, wanted: WantedRolls) -> Page<Ro
       roll_grade(state, id, roll)
     })
 
-    Page { items: page.items, next: page.next }
+    query.page(page.items, page.next)
   })
 }
 
@@ -293,10 +294,11 @@ spec fn LoomTotal.is_within(self, cap: Int) -> Bool {
 }
 
 fn list_loom_totals(_: Staff<Text>, request: Request, wanted: WantedTotals) -> Page<LoomTotal> {
+  query = CheckedQuery(request, wanted)
   database.read(request, state => {
     page = state.looms.all()
       .page(wanted.cursor, wanted.limit, (loom, _) => loom_total(state, loom, wanted))
-    Page { items: page.items, next: page.next }
+    query.page(page.items, page.next)
   })
 }
 

@@ -5,7 +5,7 @@ import json { Json }
 import server/http { Created, Reply, Request, Response, SignedIn }
 import server/verbs { Verbs }
 import ./geometry { Piece, Shrinkage, Span, Winding }
-import ./paging { Page, Paging }
+import ./paging { CheckedQuery, Page, Paging }
 import ./state { database, Roll, State }
 import ./units { Label, Length }
 
@@ -96,6 +96,7 @@ fn undo_finishing(person: SignedIn<Text>, request: Request, id: Label) -> Respon
 }
 
 fn list_rolls(_: SignedIn<Text>, request: Request, id: Label, paging: Paging) -> Page<RollView> {
+  query = CheckedQuery(request, paging)
   database.read(request, state => {
     if not state.cloths.has(id) { fail error.not_found() }
     rolls = state.rolls.all_with_key(it => it.cloth, id)
@@ -103,7 +104,7 @@ fn list_rolls(_: SignedIn<Text>, request: Request, id: Label, paging: Paging) ->
       if roll.is_cut() { none } else { view(label, roll) }
     })
 
-    Page { items: page.items, next: page.next }
+    query.page(page.items, page.next)
   })
 }
 
