@@ -97,6 +97,14 @@ running. The mark after a missed turn doesn't count toward `min_occurrences`. Wh
 the cloth can't settle which roller it was, since every other mark of a 500 mm roller looks just like the
 marks of a 1,000 mm one. The report may then name the larger roller or none, so check the smaller one too.
 
+## Watch out for
+
+- **A roll that nobody has inspected shows as first grade.** A grade goes by the faults posted so far.
+- **Changing a loom's rollers changes the causes given for its old cloth.** Every report uses the
+  rollers that the loom has today.
+- **Removing a manager doesn't end the loom keys that they issued, so issue new ones.** Until then,
+  anyone who kept a copy can post as that loom.
+
 ## What's proved
 
 About the reports:
