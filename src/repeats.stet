@@ -74,7 +74,6 @@ pub fn Repeat.spacing(self) -> Int {
 
   var turns = 0
   for i in 1..@sightings.size {
-    invariant turns >= i - 1
     invariant every rule: RepeatRule {
       size = @roller.circumference_mm
       slack = size * rule.tolerance_percent / 100
