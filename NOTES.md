@@ -17,16 +17,34 @@ None.
 8. Every report goes by the mill's standard as it is now.
 9. A likely event is within the mill's reach of the end of the fault that its `near` names.
 10. No list answers as if it had applied a filter that it ignored.
+11. A found tag maps exactly to where it was woven, and no two places on a cloth are ever merged, swapped
+    or mapped outside it.
+12. Tags never change points, a grade, a loom's total or a fault's place on a roll.
+13. Cutting or rewinding moves no tag, and the order in which tags were found makes no difference.
 
 ## Other rules
 - A cloth can't be finished before its loom has posted its length, or be longer than it was woven.
   The loom may correct that length until then.
-- Cloth is taken to shrink evenly along its length.
-- Events may come late and in any order, but not past the cloth's end.
-- Labels are case-sensitive, and are unique among looms, among cloths and among rolls. A kind of fault
-  is any label in lower case.
+- Cloth is taken to shrink evenly between neighboring pins, and a place there is mapped in proportion,
+  rounded down. The pins are the found tags, and the finished cloth's two ends at `kept_from_mm` and
+  `kept_to_mm`.
+- With no tag found, the kept ends are 0 and the woven length. Otherwise, the finished distance from an
+  end to its nearest found tag is scaled by woven over finished length, between the two found tags nearest
+  that end, or of the whole cloth if only one is found. The end is that far out from the tag's woven
+  place, with the distance rounded down, but never outside the woven cloth.
+- Events and tags may come late and in any order, but not past the cloth's end. A woven length that's
+  short of both an event and a tag gets `event_past_the_end`.
+- A reading is refused if it would put two found tags at one place or out of their woven order, or a tag
+  farther from another, or from either end of the cloth, than it was woven. So of two tags that were woven
+  at one place, only one can be found. A tag's own old reading doesn't count against its new one.
+- A found tag is on every roll whose stretch of cloth has it, ends included, whichever roll it was read
+  on. So one at a cut can be forgotten through either part, or through the old label.
+- A tag that's refused for several reasons gets the first of `taken`, `past_the_end` and `too_many_tags`.
+  Striking one out frees its label.
+- Labels are case-sensitive, and are unique among looms, among cloths, among rolls and among one cloth's
+  tags. A kind of fault is any label in lower case.
 - A cut is measured as the roll is wound then, and both parts keep that winding. The old label can't
-  be cut or rewound again, but still takes late faults and still has a report.
+  be cut or rewound again, but still takes late faults and readings, and still has a report.
 - A roll is charged for whatever part of a fault is on it. A loom is charged for each finished cloth
   as if it were uncut, so its total can differ from the sum of its rolls.
 - The cap is on any stretch a meter long, so faults at 900 mm and 1,100 mm share one.
@@ -68,6 +86,6 @@ None.
 - An idempotency key lasts a day. A retry after that posts its fault or its event again.
 - A loom's idempotency keys carry over when it's given a new bearer key, even after a revocation. If two
   managers replace its key at once, one of them may get 409 `already_replaced`.
-- A loom has up to 20 rollers. A cloth is up to 10 km long, with up to 20,000 events, 2,000 roll
-  labels, and 5,000 faults that add up to 100 km. A note is up to 500 bytes, a body 64 KiB, and a
-  band's points or the cap 1,000.
+- A loom has up to 20 rollers. A cloth is up to 10 km long, with up to 20,000 events, 1,000 tags,
+  2,000 roll labels, and 5,000 faults that add up to 100 km. A note is up to 500 bytes, a body 64 KiB,
+  and a band's points or the cap 1,000.
