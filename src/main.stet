@@ -16,6 +16,7 @@ import ./looms
 import ./reports
 import ./rolls
 import ./standard
+import ./tags
 import ./weaving
 import ./state { database, Role }
 
@@ -26,6 +27,7 @@ fn add_routes(edit router: http.Router<Text>) {
   cloths.add_routes(edit router)
   rolls.add_routes(edit router)
   faults.add_routes(edit router)
+  tags.add_routes(edit router)
   standard.add_routes(edit router)
   reports.add_routes(edit router)
   router.health("/healthz", () => true)

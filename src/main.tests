@@ -6,9 +6,10 @@ import server/request_search
 import server/scenarios { Reply, TestClient, kill, start }
 import server/verbs { Verbs }
 import ./geometry { Shrinkage }
-import ./state { Cloth, Event, State }
+import ./state { Cloth, Event, State, Tag }
 import ./scenes {
-  cut_at, fault_at, finished_cloth, hired, logged_in, loom_with_key, Mill, open_mill, with_server,
+  cut_at, fault_at, finished_cloth, hired, logged_in, loom_with_key, Mill, open_mill, tag_at,
+  with_server,
 }
 
 with scenarios
@@ -21,6 +22,7 @@ fn set_up_shift(name: Str) -> Customer {
   loom = loom_with_key(manager, "{name}-loom")
   finished_cloth(Mill { manager, inspector, loom }, "{name}-cloth", "{name}-roll")
   _ = loom.post("/cloths/{name}-cloth/events", `{"kind":"stop","at_mm":10}`)
+  _ = loom.post("/cloths/{name}-cloth/tags", tag_at("{name}-tag", 20))
   _ = inspector.post("/rolls/{name}-roll/faults", fault_at("slub", 5, 10))
   _ = inspector.post("/rolls/{name}-roll/cut", cut_at(10, "{name}-head", "{name}-tail"))
   _ = inspector.put("/rolls/{name}-tail/winding", `{"winding":"backward"}`)
@@ -46,6 +48,8 @@ fn set_up_shift(name: Str) -> Customer {
       (inspector, "POST PUT DELETE /looms/*"),
       (inspector, "PUT /standard"),
       (inspector, "POST DELETE /cloths/:id/events/*"),
+      (inspector, "POST DELETE /cloths/:id/tags/*"),
+      (manager, "POST /cloths/:id/tags"),
       (loom, "GET /* except /healthz"),
       (loom, "/rolls/*"),
       (loom, "/people/*"),
@@ -122,7 +126,15 @@ test "whatever fails, what's acknowledged is kept, and a retry doesn't do it twi
   })
 }
 
-type Slip = start_a_cloth | give_length | post_event | finish | remeasure | rewind | withdraw_faults
+type Slip =
+  | start_a_cloth
+  | give_length
+  | post_event
+  | place_tag
+  | finish
+  | remeasure
+  | rewind
+  | withdraw_faults
 
 // Each of these is a write about L1's cloths. C1 is finished, and C2 is only woven.
 fn make_slip(edit state: State, slip: Slip) {
@@ -131,6 +143,7 @@ fn make_slip(edit state: State, slip: Slip) {
       state.cloths.put("C3", Cloth { loom: "L1", started_at: Moment.epoch(), stage: :weaving })
     :give_length => _ = state.cloths.update("C2", cloth => { cloth.stage = :woven(99) })
     :post_event => state.events.put(("C1", "e1"), Event { kind: :stop, at_mm: 5, note: "" })
+    :place_tag => state.tags.put(("C1", "T2"), Tag { woven_mm: 5 })
     :finish => _ = state.cloths.update("C2", cloth => {
       cloth.stage = :finished(Shrinkage { woven_mm: 100, finished_mm: 80 })
     })
@@ -190,7 +203,7 @@ test "the rules keep a loom to its own cloth, even if a route forgets to" {
     _ = mill.loom.put("/cloths/C2/woven", `{"woven_mm":100}`)
 
     slip = each(Slip.all)
-    is_weaving = slip is :start_a_cloth | :give_length | :post_event
+    is_weaving = slip is :start_a_cloth | :give_length | :post_event | :place_tag
     expect other.post("/slips/{slip.name}", "").status() == 500
     expect mill.loom.post("/slips/{slip.name}", "").status() == if is_weaving { 204 } else { 500 }
   })

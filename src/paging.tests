@@ -1,6 +1,8 @@
 import json
 import server/scenarios { TestClient }
-import ./scenes { cut_at, fault_at, finished_cloth, loom_with_key, Mill, open_mill, with_server }
+import ./scenes {
+  cut_at, fault_at, finished_cloth, loom_with_key, Mill, open_mill, tag_at, with_server,
+}
 
 with scenarios
 
@@ -28,6 +30,7 @@ test "paging through a list gives each of its items once" {
     _ = mill.inspector.post("/rolls/R1/cut", cut_at(100, "A", "S"))
     for at in [0, 200, 1, 201] {
       _ = mill.inspector.post("/rolls/R1/faults", fault_at("slub", at, 1))
+      _ = mill.loom.post("/cloths/C1/tags", tag_at("T{at}", at % 2))
       _ = mill.loom.post(
         "/cloths/C1/events",
         json.object().put("kind", "stop").put("at_mm", at % 2).finish(),
@@ -39,6 +42,7 @@ test "paging through a list gives each of its items once" {
       ("/looms?", 2),
       ("/cloths?", 2),
       ("/cloths/C1/events?", 4),
+      ("/cloths/C1/tags?", 4),
       ("/cloths/C1/rolls?", 2),
       ("/rolls/S/faults?", 2),
       ("/reports/rolls?", 3),
@@ -57,6 +61,7 @@ const lists: List<(Text, List<Text>)> = [
   ("/looms", []),
   ("/cloths", []),
   ("/cloths/C1/events", []),
+  ("/cloths/C1/tags", []),
   ("/cloths/C1/rolls", []),
   ("/rolls/R1/faults", []),
   ("/reports/rolls", ["loom"]),

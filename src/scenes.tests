@@ -55,3 +55,7 @@ pub fn cut_at(at_mm: Int, head: Str, tail: Str) -> Text {
 pub fn fault_at(kind: Str, at_mm: Int, length_mm: Int) -> Text {
   json.object().put("kind", kind).put("at_mm", at_mm).put("length_mm", length_mm).finish()
 }
+
+pub fn tag_at(id: Str, woven_mm: Int) -> Text {
+  json.object().put("id", id).put("woven_mm", woven_mm).finish()
+}

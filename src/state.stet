@@ -63,6 +63,16 @@ pub EventIndexes is store.Indexes<(Text, Text), Event> {
   fn add_keys(edit self, key: (Text, Text), event: Event) { @place.add((key.0, event.at_mm)) }
 }
 
+// A line across the cloth, which its loom marked at `woven_mm`. `finished_mm` is where an inspector
+// found it, on the finished scale of the whole cloth.
+pub data Tag { woven_mm: Position, finished_mm: Position? = none }
+
+pub data TagIndexes { place: store.Index<(Text, Int)> }
+
+pub TagIndexes is store.Indexes<(Text, Text), Tag> {
+  fn add_keys(edit self, key: (Text, Text), tag: Tag) { @place.add((key.0, tag.woven_mm)) }
+}
+
 // A roll that has been cut is kept, with the labels of its two parts.
 pub data Roll { cloth: Text, piece: Piece, cut_into: List<Text> = [] }
 
@@ -88,6 +98,7 @@ pub type State {
   // by cloth and id
   pub faults: store.Table<(Text, Text), Fault> = store.Table(),
   pub events: store.Table<(Text, Text), Event, store.InMemory, EventIndexes> = store.Table(),
+  pub tags: store.Table<(Text, Text), Tag, store.InMemory, TagIndexes> = store.Table(),
 }
 
 pub State is store.Tables
@@ -136,7 +147,7 @@ pub State is saved_state.Stored {
 
   fn rules(before: State, after: State, edit tx: Tx) {
     // A new table won't compile until it's listed here.
-    State { standards, looms, cloths, rolls, faults, events } = after
+    State { standards, looms, cloths, rolls, faults, events, tags } = after
     is_manager = tx.role >= Role.manager.rank
 
     only_managers = looms.all_changes(before.looms, (_, _, _) => is_manager)
@@ -170,6 +181,15 @@ pub State is saved_state.Stored {
 
     kept_own_events = tx.keeps_rule("only its own loom posts a cloth's events", own_events)
     proved require kept_own_events
+
+    own_tags = tags.all_changes(before.tags, ((id, _), was, now) => match (was, now) {
+      (none, some(_)) => cloths.get(id) is some(cloth) and is_by_loom(tx, cloth.loom)
+      (some(a), some(b)) => a.woven_mm == b.woven_mm
+      else => true
+    })
+
+    kept_own_tags = tx.keeps_rule("only its own loom says where a cloth's tag was woven", own_tags)
+    proved require kept_own_tags
 
     // A route's options say whether it takes a key, and a proof can't see those.
     is_person = not tx.user_id.starts_with("key:")
@@ -227,6 +247,10 @@ pub State is saved_state.Stored {
     events_stay = events.all_changes(before.events, (_, was, _) => was is none or is_manager)
     kept_events_stay = tx.keeps_rule("only a manager strikes out an event", events_stay)
     proved require kept_events_stay
+
+    tags_stay = tags.all_changes(before.tags, (_, _, now) => now is not none or is_manager)
+    kept_tags_stay = tx.keeps_rule("only a manager strikes out a tag", tags_stay)
+    proved require kept_tags_stay
 
     own_faults = faults.all_changes(before.faults, (_, was, now) => match (was, now) {
       (none, some(posted)) => posted.inspector == tx.user_id

@@ -13,6 +13,7 @@ fn mill() -> State {
   span = Span { start: 10, end: 20 }
   state.faults.put(("C1", "f1"), Fault { kind: "slub", span, note: "", inspector: "ivo" })
   state.events.put(("C1", "e1"), Event { kind: :stop, at_mm: 5, note: "" })
+  state.tags.put(("C1", "T1"), Tag { woven_mm: 50 })
   state
 }
 
@@ -51,11 +52,18 @@ test "no person writes in a loom's place" {
 
   expect not is_allowed(:admin, state => state.events.put(("C1", "e2"), event))
   expect not is_allowed(:admin, state => state.events.put(("C1", "e1"), event))
+  expect not is_allowed(:admin, state => state.tags.put(("C1", "T2"), Tag { woven_mm: 51 }))
+  expect not is_allowed(:admin, state => state.tags.put(("C1", "T1"), Tag { woven_mm: 51 }))
 }
 
 test "only a manager strikes out an event" {
   expect is_allowed(:manager, state => state.events.remove(("C1", "e1")))
   expect not is_allowed(:inspector, state => state.events.remove(("C1", "e1")))
+}
+
+test "only a manager strikes out a tag" {
+  expect is_allowed(:manager, state => state.tags.remove(("C1", "T1")))
+  expect not is_allowed(:inspector, state => state.tags.remove(("C1", "T1")))
 }
 
 fn may_edit_roll(make_edit: fn(edit Roll)) -> Bool {
