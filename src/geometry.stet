@@ -67,6 +67,16 @@ pub fn Piece.on_cloth(self, on_roll: Span) -> Span {
   }
 }
 
+// Takes a line across the roll, which lies between two of its millimeters, to the finished scale.
+pub fn Piece.line_on_cloth(self, at: Position) -> Position {
+  require at <= @length()
+
+  match @winding {
+    :forward => @span.start + at
+    :backward => @span.end - at
+  }
+}
+
 // Takes a span from the finished scale to the roll's. Only the part that's on the roll is kept.
 pub fn Piece.on_roll(self, on_cloth: Span) -> Span? {
   claim every mm: Int {

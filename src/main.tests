@@ -24,11 +24,16 @@ fn set_up_shift(name: Str) -> Customer {
   _ = loom.post("/cloths/{name}-cloth/events", `{"kind":"stop","at_mm":10}`)
   _ = loom.post("/cloths/{name}-cloth/tags", tag_at("{name}-tag", 20))
   _ = inspector.post("/rolls/{name}-roll/faults", fault_at("slub", 5, 10))
+  _ = inspector.put("/rolls/{name}-roll/tags/{name}-tag", `{"at_mm":79988,"winding":"backward"}`)
+  _ = inspector.delete("/rolls/{name}-roll/tags/{name}-tag")
+  _ = inspector.put("/rolls/{name}-roll/tags/{name}-tag", `{"at_mm":10}`)
   _ = inspector.post("/rolls/{name}-roll/cut", cut_at(10, "{name}-head", "{name}-tail"))
   _ = inspector.put("/rolls/{name}-tail/winding", `{"winding":"backward"}`)
   _ = manager.put("/standard", manager.get("/standard").body)
 
   finished_cloth(Mill { manager, inspector, loom }, "{name}-redone", "{name}-undone")
+  _ = loom.post("/cloths/{name}-redone/tags", tag_at("{name}-tag", 20))
+  _ = inspector.put("/rolls/{name}-undone/tags/{name}-tag", `{"at_mm":10}`)
   _ = inspector.delete("/cloths/{name}-redone/finishing")
 
   deputy = hired(admin, "{name}-deputy", "admin")
@@ -133,6 +138,7 @@ type Slip =
   | place_tag
   | finish
   | remeasure
+  | find_tag
   | rewind
   | withdraw_faults
 
@@ -150,6 +156,7 @@ fn make_slip(edit state: State, slip: Slip) {
     :remeasure => _ = state.cloths.update("C1", cloth => {
       cloth.stage = :finished(Shrinkage { woven_mm: 100_001, finished_mm: 80_000 })
     })
+    :find_tag => _ = state.tags.update(("C1", "T1"), tag => { tag.finished_mm = 0 })
     :rewind => _ = state.rolls.update("R1", roll => { roll.piece.winding = :backward })
     :withdraw_faults => for key in state.faults.all().keys() { state.faults.remove(key) }
   }
@@ -199,6 +206,7 @@ test "the rules keep a loom to its own cloth, even if a route forgets to" {
     other = loom_with_key(mill.manager, "L10")
     finished_cloth(mill, "C1", "R1")
     _ = mill.inspector.post("/rolls/R1/faults", fault_at("slub", 5, 1))
+    _ = mill.loom.post("/cloths/C1/tags", tag_at("T1", 0))
     _ = mill.loom.post("/cloths", `{"id":"C2"}`)
     _ = mill.loom.put("/cloths/C2/woven", `{"woven_mm":100}`)
 

@@ -79,7 +79,8 @@ fn finish_cloth(person: SignedIn<Text>, request: Request, id: Label, sent: Finis
   })
 }
 
-// Forgets the finished length and the cloth's rolls, so that a mistake in them can be put right.
+// Forgets the finished length, the cloth's rolls and where its tags were found, so that a mistake
+// in them can be put right.
 fn undo_finishing(person: SignedIn<Text>, request: Request, id: Label) -> Response {
   database.write(request, person, (state, _) => {
     var cloth = error.found(state.cloths.get(id))
@@ -91,6 +92,10 @@ fn undo_finishing(person: SignedIn<Text>, request: Request, id: Label) -> Respon
     cloth.stage = :woven(shrinkage.woven_mm)
     state.cloths.put(id, cloth)
     for roll in state.rolls.all_with_key(it => it.cloth, id).keys() { state.rolls.remove(roll) }
+    for key in state.tags.all().under(id).keys() {
+      _ = state.tags.update(key, tag => { tag.finished_mm = none })
+    }
+
     http.empty(204)
   })
 }

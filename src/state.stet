@@ -4,6 +4,7 @@ import server/api_keys
 import server/saved_state { Tx }
 import server/store
 import ./geometry { Piece, Shrinkage, Span }
+import ./scale { Pin }
 import ./standard { Standard }
 import ./units { FaultKind, Label, Length, Note, Position }
 
@@ -67,6 +68,8 @@ pub EventIndexes is store.Indexes<(Text, Text), Event> {
 // found it, on the finished scale of the whole cloth.
 pub data Tag { woven_mm: Position, finished_mm: Position? = none }
 
+pub fn Tag.pin(self) -> Pin? { Pin { finished_mm: try @finished_mm, woven_mm: @woven_mm } }
+
 pub data TagIndexes { place: store.Index<(Text, Int)> }
 
 pub TagIndexes is store.Indexes<(Text, Text), Tag> {
@@ -117,6 +120,21 @@ pub fn State.loom_of(self, roll: Roll) -> Text {
 
 pub fn State.shrinkage_of(self, roll: Roll) -> Shrinkage {
   @cloths.get(roll.cloth)?.shrinkage() else panic("only a finished cloth has rolls")
+}
+
+fn State.has_readings(self, cloth: Str) -> Bool {
+  @tags.all().under(cloth).values().any(tag => tag.finished_mm is not none)
+}
+
+// Whether the tag with this label can be found at `pin`, given the cloth's other tags.
+pub fn State.fits(self, cloth: Str, label: Str, pin: Pin) -> Bool {
+  whole = @cloths.get(cloth)?.shrinkage() else return false
+  for row in @tags.all().under(cloth) {
+    other = row.value().pin() else continue
+    if row.key().1 != label and not pin.fits_with(other) { return false }
+  }
+
+  pin.fits_in(whole)
 }
 
 pub spec fn State.differs_only_in_rolls(self, other: State) -> Bool {
@@ -195,11 +213,15 @@ pub State is saved_state.Stored {
     is_person = not tx.user_id.starts_with("key:")
     only_people = rolls.all_changes(before.rolls, (_, _, _) => is_person)
       and faults.all_changes(before.faults, (_, _, _) => is_person)
+      and tags.all_changes(
+        before.tags,
+        (_, was, now) => is_person or was?.finished_mm == now?.finished_mm,
+      )
       and cloths.all_changes(
         before.cloths,
         (_, was, now) => is_person or was?.shrinkage() == now?.shrinkage(),
       )
-    tx.guard_rule("a loom changes no finishing, roll or fault", only_people)
+    tx.guard_rule("a loom changes no finishing, roll, fault or reading", only_people)
 
     same_stretch = rolls.all_changes(before.rolls, (_, was, now) => match (was, now) {
       (some(a), some(b)) => a.cloth == b.cloth and a.piece.span == b.piece.span
@@ -236,13 +258,38 @@ pub State is saved_state.Stored {
     is_rest_unchanged = cloths.all_changes(before.cloths, (_, _, _) => false)
       and faults.all_changes(before.faults, (_, _, _) => false)
       and standards.all_changes(before.standards, (_, _, _) => false)
+    are_tags_unchanged = tags.all_changes(before.tags, (_, _, _) => false)
     only_rolls = rolls.all_changes(
       before.rolls,
-      (_, was, now) => was is none or now is none or is_rest_unchanged,
+      (_, was, now) => was is none or now is none or (is_rest_unchanged and are_tags_unchanged),
     )
     kept_only_rolls =
-      tx.keeps_rule("a cut or a rewinding changes no cloth, fault or standard", only_rolls)
+      tx.keeps_rule("a cut or a rewinding changes no cloth, fault, tag or standard", only_rolls)
     proved require kept_only_rolls
+
+    // The exception is that undoing a finishing forgets its readings.
+    are_rolls_unchanged = rolls.all_changes(before.rolls, (_, _, _) => false)
+    only_tags = tags.all_changes(before.tags, ((id, _), _, _) => {
+      (is_rest_unchanged and are_rolls_unchanged)
+        or (before.cloths.get(id)?.shrinkage() is not none and cloths.get(id)?.shrinkage() is none)
+    })
+
+    kept_only_tags = tx.keeps_rule("a tag changes no cloth, roll, fault or standard", only_tags)
+    proved require kept_only_tags
+
+    readings_fit = tags.all_changes(before.tags, ((id, label), _, now) => {
+      after.fits(id, label, now?.pin() else return true)
+    })
+
+    kept_readings_fit = tx.keeps_rule("a reading fits its cloth and the other tags", readings_fit)
+    proved require kept_readings_fit
+
+    readings_go = cloths.all_changes(before.cloths, (id, was, now) => {
+      was?.shrinkage() is none or was?.stage == now?.stage or not after.has_readings(id)
+    })
+
+    kept_readings_go = tx.keeps_rule("no reading outlasts its cloth's finishing", readings_go)
+    proved require kept_readings_go
 
     events_stay = events.all_changes(before.events, (_, was, _) => was is none or is_manager)
     kept_events_stay = tx.keeps_rule("only a manager strikes out an event", events_stay)

@@ -131,10 +131,11 @@ fn may_rewind_and(make_edit: fn(edit State)) -> Bool {
   })
 }
 
-test "a cut or a rewinding changes no cloth, fault or standard" {
+test "a cut or a rewinding changes no cloth, fault, tag or standard" {
   finished: Stage = :finished(Shrinkage { woven_mm: 100, finished_mm: 80 })
   expect may_rewind_and(_ => {})
   expect not may_rewind_and(state => state.faults.remove(("C1", "f1")))
+  expect not may_rewind_and(state => state.tags.remove(("C1", "T1")))
   expect not may_rewind_and(state => state.set_standard(standard.initial()))
   expect not may_rewind_and(state => _ = state.cloths.update("C2", it => { it.stage = finished }))
 }
@@ -178,4 +179,53 @@ fn may_add_fault(cloth: Str, end: Length) -> Bool {
 test "a fault lies within a finished cloth" {
   expect may_add_fault("C1", 80)
   expect not may_add_fault("C1", 81) and not may_add_fault("C2", 1) and not may_add_fault("C3", 1)
+}
+
+fn find_at(edit state: State, cloth: Str, label: Str, finished_mm: Position?) {
+  _ = state.tags.update((cloth, label), tag => { tag.finished_mm = finished_mm })
+}
+
+test "a reading fits its cloth and the other tags" {
+  var before = mill()
+  before.tags.put(("C2", "T1"), Tag { woven_mm: 50 })
+  expect not is_allowed_in(before, :admin, state => find_at(edit state, "C2", "T1", 40))
+
+  at = each(0..=81)
+  expect is_allowed(:inspector, state => find_at(edit state, "C1", "T1", at)) == (30 <= at <= 50)
+
+  before.tags.put(("C1", "T2"), Tag { woven_mm: 55, finished_mm: 45 })
+  expect is_allowed_in(before, :inspector, state => find_at(edit state, "C1", "T1", at))
+    == (40 <= at < 45)
+}
+
+fn may_find_and(make_edit: fn(edit State)) -> Bool {
+  is_allowed(:admin, state => {
+    find_at(edit state, "C1", "T1", 40)
+    make_edit(edit state)
+  })
+}
+
+test "a tag changes no cloth, roll, fault or standard" {
+  finished: Stage = :finished(Shrinkage { woven_mm: 100, finished_mm: 80 })
+  expect may_find_and(_ => {})
+  expect not may_find_and(state => state.faults.remove(("C1", "f1")))
+  expect not may_find_and(state => state.set_standard(standard.initial()))
+  expect not may_find_and(state => state.rolls.put("R2", forward(0, 1)))
+  expect not may_find_and(state => _ = state.cloths.update("C2", it => { it.stage = finished }))
+}
+
+fn unfinish(edit state: State) {
+  _ = state.cloths.update("C1", cloth => { cloth.stage = :woven(100) })
+}
+
+test "no reading outlasts its cloth's finishing" {
+  var before = mill()
+  before.faults.remove(("C1", "f1"))
+  find_at(edit before, "C1", "T1", 40)
+  expect not is_allowed_in(before, :admin, remeasure)
+    and not is_allowed_in(before, :admin, unfinish)
+  expect is_allowed_in(before, :inspector, state => {
+    find_at(edit state, "C1", "T1", none)
+    unfinish(edit state)
+  })
 }

@@ -1,7 +1,9 @@
 import json
 import tasks
-import server/scenarios
-import ./scenes { finished_cloth, loom_with_key, Mill, open_mill, tag_at, with_server }
+import server/scenarios { Reply }
+import ./scenes {
+  cut_at, finished_cloth, hired, loom_with_key, Mill, open_mill, tag_at, with_server,
+}
 
 with scenarios
 
@@ -84,5 +86,151 @@ test "when a length and a tag past it arrive together, only one is accepted" {
     )
 
     expect statuses == (200, 422) or statuses == (409, 201)
+  })
+}
+
+// C1 is woven at 100 m, with a stop at 30 m and tags at 10, 50 and 90 m. It's finished at 90 m, as
+// the roll R.
+fn tagged_cloth(mill: Mill, winding: Str) {
+  _ = mill.loom.post("/cloths", `{"id":"C1"}`)
+  _ = mill.loom.post("/cloths/C1/events", `{"kind":"stop","at_mm":30000}`)
+  for (id, at) in [("T1", 10_000), ("T2", 50_000), ("T3", 90_000)] {
+    expect mill.loom.post("/cloths/C1/tags", tag_at(id, at)).status() == 201
+  }
+
+  _ = mill.loom.put("/cloths/C1/woven", `{"woven_mm":100000}`)
+  sent = json.object().put("finished_mm", 90_000).put("roll", "R").put("winding", winding)
+  expect mill.inspector.post("/cloths/C1/finishing", sent.finish()).status() == 201
+}
+
+fn find(mill: Mill, roll: Str, tag: Str, at_mm: Int) -> Reply {
+  mill.inspector.put("/rolls/{roll}/tags/{tag}", json.object().put("at_mm", at_mm).finish())
+}
+
+fn find_all(mill: Mill) {
+  for (tag, at) in [("T1", 7_200), ("T2", 43_200), ("T3", 81_200)] {
+    expect find(mill, "R", tag, at).status() == 200
+  }
+}
+
+fn readings(mill: Mill) -> List<Int?> { tags_of(mill, "C1").map(it => it.finished_mm) }
+
+fn is_refused(reply: Reply, code: Str) -> Bool {
+  reply.status() == 422 and reply.text_at("error") == code
+}
+
+test "a new reading replaces the old, if it fits between the other tags" {
+  with_server(() => {
+    mill = open_mill()
+    tagged_cloth(mill, "forward")
+    find_all(mill)
+    for at in [47_201, 41_199, 7_200] {
+      expect is_refused(find(mill, "R", "T2", at), "doesnt_fit")
+      expect readings(mill) == [7_200, 43_200, 81_200]
+    }
+
+    expect find(mill, "R", "T2", 47_200).status() == 200
+    expect find(mill, "R", "T2", 41_200).body == `{"id":"T2","woven_mm":50000,"finished_mm":41200}`
+    for at in [90_001, 10_000_001] { expect is_refused(find(mill, "R", "T2", at), "past_the_end") }
+    expect find(mill, "R", "T2", -1).status() == 400
+    expect find(mill, "R", "T9", 1).status() == 404 and find(mill, "Q", "T2", 1).status() == 404
+    expect mill.loom.put("/rolls/R/tags/T2", `{"at_mm":43200}`).status() == 401
+    expect readings(mill) == [7_200, 41_200, 81_200]
+  })
+}
+
+test "of two tags that were woven at one place, only one can be found" {
+  with_server(() => {
+    mill = open_mill()
+    tagged_cloth(mill, "forward")
+    _ = mill.loom.post("/cloths/C1/tags", tag_at("twin", 50_000))
+    expect find(mill, "R", "T2", 43_200).status() == 200
+    for at in 43_199..=43_201 { expect is_refused(find(mill, "R", "twin", at), "doesnt_fit") }
+  })
+}
+
+test "a tag is found on any roll, however that's been cut or wound" {
+  with_server(() => {
+    mill = open_mill()
+    tagged_cloth(mill, "backward")
+    _ = mill.inspector.post("/rolls/R/cut", cut_at(40_000, "Ra", "Rb"))
+    expect find(mill, "R", "T3", 8_800).status() == 200
+    expect find(mill, "Rb", "T2", 6_800).status() == 200
+    _ = mill.inspector.put("/rolls/Rb/winding", `{"winding":"forward"}`)
+    as_measured = `{"at_mm":42800,"winding":"backward"}`
+    expect mill.inspector.put("/rolls/Rb/tags/T1", as_measured).status() == 200
+
+    expect mill.inspector.delete("/rolls/Ra/tags/T1").status() == 404
+    expect tags_of(mill, "C1").map(it => it.id) == ["T1", "T2", "T3"]
+    expect readings(mill) == [7_200, 43_200, 81_200]
+  })
+}
+
+test "anyone may forget a reading, through any roll that has the tag" {
+  with_server(() => {
+    mill = open_mill()
+    tagged_cloth(mill, "forward")
+    _ = mill.inspector.post("/rolls/R/cut", cut_at(43_200, "A", "B"))
+    other = hired(mill.manager, "ida", "inspector")
+    for roll in ["A", "B", "R"] {
+      expect find(mill, "A", "T2", 43_200).status() == 200
+      expect other.delete("/rolls/{roll}/tags/T2").status() == 204
+      expect other.delete("/rolls/{roll}/tags/T2").status() == 404
+    }
+
+    expect find(mill, "B", "T2", 1).int_at("finished_mm") == 43_201
+    expect ["A/tags/T2", "B/tags/T9"].all(path => other.delete("/rolls/{path}").status() == 404)
+  })
+}
+
+test "a reading has to fit the cloth's ends, and is forgotten with the finishing" {
+  with_server(() => {
+    mill = open_mill()
+    tagged_cloth(mill, "forward")
+    finished_cloth(mill, "C10", "Q")
+    _ = mill.loom.post("/cloths/C10/tags", tag_at("T1", 5))
+    expect find(mill, "Q", "T1", 0).status() == 200
+
+    expect is_refused(find(mill, "R", "T1", 10_001), "doesnt_fit")
+    expect is_refused(find(mill, "R", "T3", 79_999), "doesnt_fit")
+    expect find(mill, "R", "T1", 0).status() == 200
+
+    expect mill.inspector.delete("/cloths/C1/finishing").status() == 204
+    expect readings(mill) == [none, none, none] and tags_of(mill, "C10")[0].finished_mm == 0
+    short = mill.loom.put("/cloths/C1/woven", `{"woven_mm":89999}`)
+    expect short.status() == 409 and short.text_at("error") == "tag_past_the_end"
+    expect mill.loom.put("/cloths/C1/woven", `{"woven_mm":90000}`).status() == 200
+  })
+}
+
+test "when two readings that don't fit each other arrive together, only one is accepted" {
+  with_server(() => {
+    mill = open_mill()
+    tagged_cloth(mill, "forward")
+    statuses = simulate(
+      only: [],
+      () => tasks.all(
+        () => find(mill, "R", "T1", 0).status(),
+        () => find(mill, "R", "T2", 40_001).status(),
+      ),
+    )
+
+    expect statuses == (200, 422) or statuses == (422, 200)
+  })
+}
+
+test "a reading that arrives as the finishing is undone isn't kept" {
+  with_server(() => {
+    mill = open_mill()
+    tagged_cloth(mill, "forward")
+    statuses = simulate(
+      only: [],
+      () => tasks.all(
+        () => find(mill, "R", "T1", 7_200).status(),
+        () => mill.inspector.delete("/cloths/C1/finishing").status(),
+      ),
+    )
+
+    expect statuses is (200 | 404, 204) and readings(mill) == [none, none, none]
   })
 }
