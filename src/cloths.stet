@@ -4,7 +4,7 @@ import json { Json }
 import server/http { Request, Response, SignedIn, Staff }
 import server/verbs { Verbs }
 import ./paging { CheckedQuery, Page, Paging }
-import ./state { Cloth, database, Event, EventKind }
+import ./state { Cloth, database, Event, EventKind, State }
 import ./units { Label }
 
 pub fn add_routes(edit router: http.Router<Text>) {
@@ -14,29 +14,42 @@ pub fn add_routes(edit router: http.Router<Text>) {
   router.write("DELETE /cloths/:id/events/:event", strike_out_event)
 }
 
-pub data ClothView { id: Text, loom: Text, started_at: Moment, woven_mm: Int?, finished_mm: Int? }
+pub data ClothView {
+  id: Text,
+  loom: Text,
+  started_at: Moment,
+  woven_mm: Int?,
+  finished_mm: Int?,
+  kept_from_mm: Int?,
+  kept_to_mm: Int?,
+}
+
 pub ClothView is Json { writes_null = true }
 
-pub fn view(id: Str, cloth: Cloth) -> ClothView {
+pub fn view(state: State, id: Str, cloth: Cloth) -> ClothView {
+  scale = state.scale(id)
   ClothView {
     id,
     loom: cloth.loom,
     started_at: cloth.started_at,
     woven_mm: cloth.woven_mm(),
     finished_mm: cloth.shrinkage()?.finished_mm,
+    kept_from_mm: scale?.kept_from(),
+    kept_to_mm: scale?.kept_to(),
   }
 }
 
 fn list_cloths(_: SignedIn<Text>, request: Request, paging: Paging) -> Page<ClothView> {
   query = CheckedQuery(request, paging)
   database.read(request, state => {
-    page = state.cloths.all().page(paging.cursor, paging.limit, (id, cloth) => view(id, cloth))
+    page =
+      state.cloths.all().page(paging.cursor, paging.limit, (id, cloth) => view(state, id, cloth))
     query.page(page.items, page.next)
   })
 }
 
 fn show_cloth(_: SignedIn<Text>, request: Request, id: Label) -> ClothView {
-  database.read(request, state => view(id, error.found(state.cloths.get(id))))
+  database.read(request, state => view(state, id, error.found(state.cloths.get(id))))
 }
 
 pub data EventView { id: Text, kind: EventKind, at_mm: Int, note: Text }

@@ -3,8 +3,9 @@ import error
 import json { Json }
 import server/http { Created, Reply, Request, Response, SignedIn }
 import server/verbs { Verbs }
-import ./geometry { Piece, Shrinkage, Span, Winding }
+import ./geometry { Piece, Span, Winding }
 import ./paging { CheckedQuery, Page, Paging }
+import ./scale { Scale }
 import ./state { database, Fault, Role, State }
 import ./units { FaultKind, Label, Length, meter, Note, Position }
 
@@ -29,15 +30,15 @@ pub data FaultView {
 pub FaultView is Json
 
 // Returns none if no part of the fault is on this piece.
-pub fn view(id: Str, fault: Fault, piece: Piece, shrinkage: Shrinkage) -> FaultView? {
+pub fn view(id: Str, fault: Fault, piece: Piece, scale: Scale) -> FaultView? {
   seen = try piece.on_roll(fault.span)
   FaultView {
     id,
     kind: fault.kind,
     at_mm: seen.start,
     length_mm: seen.length(),
-    woven_from_mm: shrinkage.as_woven(fault.span.start),
-    woven_to_mm: shrinkage.as_woven(fault.span.end),
+    woven_from_mm: scale.as_woven(fault.span.start),
+    woven_to_mm: scale.as_woven(fault.span.end),
     note: fault.note,
   }
 }
@@ -70,7 +71,7 @@ fn add_fault(person: SignedIn<Text>, request: Request, id: Label, new: NewFault)
     state.faults.insert((roll.cloth, fault_id), fault)
     check_quota(state, roll.cloth)
 
-    shown = view(fault_id, fault, roll.piece, state.shrinkage_of(roll))
+    shown = view(fault_id, fault, roll.piece, state.scale_of(roll))
     Created(shown else panic("the fault was just placed on this roll")).respond()
   })
 }
@@ -90,10 +91,10 @@ fn list_faults(_: SignedIn<Text>, request: Request, id: Label, paging: Paging) -
   query = CheckedQuery(request, paging)
   database.read(request, state => {
     roll = error.found(state.rolls.get(id))
-    shrinkage = state.shrinkage_of(roll)
-    page = state.faults.all().under(roll.cloth).page(paging.cursor, paging.limit, (key, fault) => {
-      view(key.1, fault, roll.piece, shrinkage)
-    })
+    scale = state.scale_of(roll)
+    page = state.faults.all()
+      .under(roll.cloth)
+      .page(paging.cursor, paging.limit, (key, fault) => { view(key.1, fault, roll.piece, scale) })
 
     query.page(page.items, page.next)
   })

@@ -15,6 +15,7 @@ pub fn Span.length(self) -> Length { @end - @start }
 
 pub spec fn Span.covers(self, mm: Int) -> Bool { @start <= mm < @end }
 
+// The two lengths of a whole cloth, or of the part between two of its tags.
 pub data Shrinkage { woven_mm: Length, finished_mm: Length } where finished_mm <= woven_mm
 
 // Takes a position from the finished scale to the woven one, in proportion and rounded down.

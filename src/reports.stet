@@ -121,7 +121,7 @@ fn roll_grade(state: State, id: Str, roll: Roll) -> RollGrade {
 }
 
 // `State.rules` has the other half of this and of `totals_ignore_rolls`: a change that cuts or
-// rewinds a roll changes no cloth, fault or standard.
+// rewinds a roll changes no cloth, fault, tag or standard.
 pub proof fn grade_ignores_winding(
   before: State,
   after: State,
@@ -212,10 +212,10 @@ fn roll_report(state: State, id: Str, roll: Roll) -> RollReport {
     }
   }
 
-  shrinkage = state.shrinkage_of(roll)
+  scale = state.scale_of(roll)
   log = LoomLog(state, roll.cloth)
   reports = scored.map(it => {
-    shown = faults.view(it.id, it.fault, roll.piece, shrinkage) else panic("it was scored here")
+    shown = faults.view(it.id, it.fault, roll.piece, scale) else panic("it was scored here")
     events = log.causes(shown.woven_from_mm, shown.woven_to_mm, standard.event_reach_mm)
     FaultReport {
       fault: Flat(shown),
@@ -236,10 +236,10 @@ fn roll_report(state: State, id: Str, roll: Roll) -> RollReport {
 fn repeats_in_cloth(state: State, roll: Roll, rule: RepeatRule) -> List<Repeat> {
   claim every repeat in result { repeat.is_evenly_spaced(rule) }
 
-  shrinkage = state.shrinkage_of(roll)
+  scale = state.scale_of(roll)
   sightings = state.faults.all().under(roll.cloth).map(row => {
     fault = row.value()
-    Sighting { id: row.key().1, kind: fault.kind, at: shrinkage.as_woven(fault.span.start) }
+    Sighting { id: row.key().1, kind: fault.kind, at: scale.as_woven(fault.span.start) }
   })
 
   loom = state.looms.get(state.loom_of(roll)) else panic("a loom is never removed")

@@ -4,7 +4,7 @@ import server/api_keys
 import server/saved_state { Tx }
 import server/store
 import ./geometry { Piece, Shrinkage, Span }
-import ./scale { Pin }
+import ./scale { Pin, Scale }
 import ./standard { Standard }
 import ./units { FaultKind, Label, Length, Note, Position }
 
@@ -118,8 +118,15 @@ pub fn State.loom_of(self, roll: Roll) -> Text {
   @cloths.get(roll.cloth)?.loom else panic("a cloth is never removed")
 }
 
-pub fn State.shrinkage_of(self, roll: Roll) -> Shrinkage {
-  @cloths.get(roll.cloth)?.shrinkage() else panic("only a finished cloth has rolls")
+// Returns none until the cloth is finished.
+pub fn State.scale(self, cloth: Str) -> Scale? {
+  whole = try @cloths.get(cloth)?.shrinkage()
+  in_order = @tags.all_by(it => it.place).under(cloth).values()
+  Scale(whole, in_order.filter_map(tag => tag.pin()))
+}
+
+pub fn State.scale_of(self, roll: Roll) -> Scale {
+  @scale(roll.cloth) else panic("only a finished cloth has rolls")
 }
 
 fn State.has_readings(self, cloth: Str) -> Bool {
@@ -309,8 +316,8 @@ pub State is saved_state.Stored {
       tx.keeps_rule("an inspector posts and withdraws only their own faults", own_faults)
     proved require kept_own_faults
 
-    // A fault's woven place comes from its span and its finished cloth's two lengths. The last
-    // three rules pin those down.
+    // A fault's woven place comes from its span, its finished cloth's two lengths and the found
+    // tags. The last three rules pin down all but the tags.
     faults_fixed = faults.all_changes(before.faults, (_, was, now) => was is none or now is none)
     kept_faults_fixed = tx.keeps_rule("a fault is never edited", faults_fixed)
     proved require kept_faults_fixed

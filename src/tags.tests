@@ -1,8 +1,8 @@
 import json
 import tasks
-import server/scenarios { Reply }
+import server/scenarios { kill, Reply, start }
 import ./scenes {
-  cut_at, finished_cloth, hired, loom_with_key, Mill, open_mill, tag_at, with_server,
+  cut_at, fault_at, finished_cloth, hired, loom_with_key, Mill, open_mill, tag_at, with_server,
 }
 
 with scenarios
@@ -115,8 +115,96 @@ fn find_all(mill: Mill) {
 
 fn readings(mill: Mill) -> List<Int?> { tags_of(mill, "C1").map(it => it.finished_mm) }
 
+fn kept(mill: Mill) -> (Int, Int) {
+  cloth = mill.inspector.get("/cloths/C1")
+  expect mill.inspector.get("/cloths").json_at("items.0") == cloth.body
+  (cloth.int_at("kept_from_mm"), cloth.int_at("kept_to_mm"))
+}
+
+// Where R's first fault was woven, which its list and its report have to agree on.
+fn bar(mill: Mill) -> (Int, Int) {
+  (listed, report) = (mill.inspector.get("/rolls/R/faults"), mill.manager.get("/reports/rolls/R"))
+  (from, to) = (listed.int_at("items.0.woven_from_mm"), listed.int_at("items.0.woven_to_mm"))
+  expect report.int_at("faults.0.woven_from_mm") == from
+  expect report.int_at("faults.0.woven_to_mm") == to
+  (from, to)
+}
+
 fn is_refused(reply: Reply, code: Str) -> Bool {
   reply.status() == 422 and reply.text_at("error") == code
+}
+
+fn post_faults(mill: Mill) {
+  expect mill.inspector.post("/rolls/R/faults", fault_at("bar", 25_200, 100)).status() == 201
+  for at in [52_700, 53_175, 53_650, 54_125] {
+    expect mill.inspector.post("/rolls/R/faults", fault_at("oil", at, 1)).status() == 201
+  }
+}
+
+test "each tag that's found brings the faults nearer their causes, and changes no points" {
+  with_server(() => {
+    mill = open_mill()
+    tagged_cloth(mill, "forward")
+    post_faults(mill)
+    totals = mill.manager.get("/reports/looms").body
+    var report = mill.manager.get("/reports/rolls/R")
+    expect kept(mill) == (0, 100_000) and bar(mill) == (28_000, 28_111)
+    expect report.int_at("faults.0.likely_events.size") == 0 and report.int_at("repeats.size") == 0
+    expect report.int_at("points") == 6
+
+    for (tag, at, ends, place, events) in [
+      ("T1", 7_200, (2_000, 100_000), (29_565, 29_673), 0),
+      ("T2", 43_200, (2_000, 100_000), (30_000, 30_111), 1),
+      ("T3", 81_200, (2_000, 99_263), (30_000, 30_111), 1),
+    ] {
+      expect find(mill, "R", tag, at).status() == 200
+      expect kept(mill) == ends and bar(mill) == place
+      report = mill.manager.get("/reports/rolls/R")
+      expect report.int_at("faults.0.likely_events.size") == events
+      if events == 1 {
+        expect report.int_at("faults.0.likely_events.0.distance_mm") == 0
+      }
+
+      expect report.int_at("points") == 6 and mill.manager.get("/reports/looms").body == totals
+    }
+
+    expect report.int_at("repeats.size") == 1
+    expect ["occurrences", "spacing_mm", "woven_from_mm", "woven_to_mm"].map(
+      name => report.int_at("repeats.0.{name}")
+    ) == [4, 500, 60_000, 61_500]
+  })
+}
+
+test "a tag that's forgotten or struck out pins nothing, even after a restart" {
+  with_server(() => {
+    mill = open_mill()
+    tagged_cloth(mill, "forward")
+    post_faults(mill)
+    find_all(mill)
+    expect mill.inspector.delete("/rolls/R/tags/T2").status() == 204
+    expect readings(mill) == [7_200, none, 81_200]
+    expect kept(mill) == (2_217, 99_513) and bar(mill) == (29_459, 29_567)
+
+    expect mill.inspector.delete("/cloths/C1/tags/T1").status() == 403
+    expect mill.manager.delete("/cloths/C1/tags/T1").status() == 204
+    for _ in 0..2 {
+      expect readings(mill) == [none, 81_200]
+      expect kept(mill) == (0, 99_777) and bar(mill) == (27_931, 28_041)
+      kill()
+      start([])
+    }
+  })
+}
+
+test "a new fault is answered by the tags, and so is a loom that repeats its length" {
+  with_server(() => {
+    mill = open_mill()
+    tagged_cloth(mill, "forward")
+    find_all(mill)
+    whole = mill.inspector.post("/rolls/R/faults", fault_at("bar", 0, 90_000))
+    expect whole.int_at("woven_from_mm") == 2_000 and whole.int_at("woven_to_mm") == 99_263
+    expect mill.loom.put("/cloths/C1/woven", `{"woven_mm":100000}`).int_at("kept_to_mm") == 99_263
+  })
 }
 
 test "a new reading replaces the old, if it fits between the other tags" {
@@ -153,6 +241,7 @@ test "a tag is found on any roll, however that's been cut or wound" {
   with_server(() => {
     mill = open_mill()
     tagged_cloth(mill, "backward")
+    _ = mill.inspector.post("/rolls/R/faults", fault_at("bar", 64_700, 100))
     _ = mill.inspector.post("/rolls/R/cut", cut_at(40_000, "Ra", "Rb"))
     expect find(mill, "R", "T3", 8_800).status() == 200
     expect find(mill, "Rb", "T2", 6_800).status() == 200
@@ -163,6 +252,13 @@ test "a tag is found on any roll, however that's been cut or wound" {
     expect mill.inspector.delete("/rolls/Ra/tags/T1").status() == 404
     expect tags_of(mill, "C1").map(it => it.id) == ["T1", "T2", "T3"]
     expect readings(mill) == [7_200, 43_200, 81_200]
+    expect kept(mill) == (2_000, 99_263) and bar(mill) == (30_000, 30_111)
+
+    // A late tag pins nothing until it's found, so it may be in the cloth that was trimmed off.
+    expect mill.loom.post("/cloths/C1/tags", tag_at("T4", 100_000)).status() == 201
+    expect kept(mill) == (2_000, 99_263)
+    unknown = mill.inspector.get("/cloths/C1/tags?found=true")
+    expect unknown.status() == 400 and unknown.text_at("message").contains("found")
   })
 }
 
@@ -194,8 +290,11 @@ test "a reading has to fit the cloth's ends, and is forgotten with the finishing
     expect is_refused(find(mill, "R", "T1", 10_001), "doesnt_fit")
     expect is_refused(find(mill, "R", "T3", 79_999), "doesnt_fit")
     expect find(mill, "R", "T1", 0).status() == 200
+    expect kept(mill) == (10_000, 100_000)
 
     expect mill.inspector.delete("/cloths/C1/finishing").status() == 204
+    cloth = mill.inspector.get("/cloths/C1")
+    expect cloth.json_at("kept_from_mm") == "null" and cloth.json_at("kept_to_mm") == "null"
     expect readings(mill) == [none, none, none] and tags_of(mill, "C10")[0].finished_mm == 0
     short = mill.loom.put("/cloths/C1/woven", `{"woven_mm":89999}`)
     expect short.status() == 409 and short.text_at("error") == "tag_past_the_end"

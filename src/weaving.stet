@@ -43,7 +43,7 @@ fn start_cloth(key: SignedIn<Text>, request: Request, new: NewCloth) -> Response
     if state.cloths.has(new.id) { fail error.conflict("a cloth has that label", code: "taken") }
     cloth = Cloth { loom: loom_of(tx, key), started_at: tx.now, stage: :weaving }
     state.cloths.insert(new.id, cloth)
-    Created(cloths.view(new.id, cloth)).respond()
+    Created(cloths.view(state, new.id, cloth)).respond()
   })
 }
 
@@ -100,7 +100,7 @@ data Woven is Json { woven_mm: Length }
 fn set_woven_length(key: SignedIn<Text>, request: Request, id: Label, sent: Woven) -> Response {
   database.write(request, key, (state, tx) => {
     var cloth = own_cloth(state, loom_of(tx, key), id)
-    if cloth.woven_mm() == sent.woven_mm { return http.json_of(200, cloths.view(id, cloth)) }
+    if cloth.woven_mm() == sent.woven_mm { return http.json_of(200, cloths.view(state, id, cloth)) }
     if cloth.stage is :finished(_) {
       fail error.conflict("that cloth is already finished", code: "finished")
     }
@@ -116,6 +116,6 @@ fn set_woven_length(key: SignedIn<Text>, request: Request, id: Label, sent: Wove
 
     cloth.stage = :woven(sent.woven_mm)
     state.cloths.put(id, cloth)
-    http.json_of(200, cloths.view(id, cloth))
+    http.json_of(200, cloths.view(state, id, cloth))
   })
 }
