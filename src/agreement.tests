@@ -4,10 +4,10 @@ import json { Json }
 import random { Rng }
 import server/scenarios { kill, power_loss, Reply, start, TestClient }
 import ./plain_mill {
-  Band, Cause, Cloth, Event, Fault, Grade, Limits, Penalties, RepeatRule, Roll, Run, Standard,
+  Band, Cause, Cloth, Event, Fault, Grade, Limits, Penalties, RepeatRule, Roll, Run, Standard, Tag,
   Total,
 }
-import ./scenes { cut_at, loom_with_key, Mill, open_mill, with_server }
+import ./scenes { cut_at, loom_with_key, Mill, open_mill, tag_at, with_server }
 
 with scenarios
 
@@ -112,8 +112,9 @@ fn Day.find_fault(edit self, cloth: Int, index: Int) {
 // Posts faults that are about a turn of the loom's roller apart, or now and then two. The last may
 // be off the roll.
 fn Day.find_marks(edit self, cloth: Int, index: Int) {
-  Cloth { loom, woven_mm, finished_mm, .. } = copy @cloths[cloth]
-  turn = @circumferences[loom] * finished_mm / woven_mm
+  Cloth { loom, finished_mm, .. } = copy @cloths[cloth]
+  (from, to) = @cloths[cloth].kept()
+  turn = @circumferences[loom] * finished_mm / (to - from)
   kind = @one_of(kinds)
   var at = @rng.below(500)
   for _ in 0..@rng.between(2, 7) {
@@ -146,6 +147,90 @@ fn Day.post_event(edit self, cloth: Int) {
 fn Day.strike_out_event(edit self, cloth: Int) {
   event = @cloths[cloth].events.pop() else return
   expect @mill.manager.delete("/cloths/{@cloths[cloth].id}/events/{event.id}").status() == 204
+}
+
+fn Day.place_tag(edit self, cloth: Int) {
+  tag = Tag { id: "T{@rng.below(12)}", woven_mm: @place_below(@cloths[cloth].woven_mm + 2) }
+  key = @keys[looms.find(@cloths[cloth].loom) else panic("every cloth has a loom")]
+  status = key.post("/cloths/{@cloths[cloth].id}/tags", tag_at(tag.id, tag.woven_mm)).status()
+  if @cloths[cloth].tags.any(it => it.id == tag.id) {
+    expect status == 409
+  } else if tag.woven_mm > @cloths[cloth].woven_mm {
+    expect status == 422
+  } else {
+    expect status == 201
+    @cloths[cloth].tags.push(tag)
+  }
+}
+
+// Most readings are near where the tag is expected, or just as far from an end or from another tag
+// as it was woven, since few others would fit.
+fn Day.likely_reading(edit self, cloth: Cloth, tag: Tag) -> Int {
+  other = @one_of(cloth.tags)
+  by_other = (other.finished_mm else 0) + tag.woven_mm - other.woven_mm
+  even = tag.woven_mm * cloth.finished_mm / cloth.woven_mm
+  by_end = cloth.finished_mm - (cloth.woven_mm - tag.woven_mm)
+  place = @one_of([even, even, even - 100, tag.woven_mm, by_end, by_other, 0, cloth.finished_mm])
+  place + @one_of([0, 0, 0, -1, 1])
+}
+
+// The tape's millimeters are numbered, so a line is named by the higher number beside it.
+fn line_at(roll: Roll, at: Int) -> Int {
+  if roll.is_turned { roll.tape[0] + 1 - at } else { roll.tape[0] + at }
+}
+
+fn Day.find_tag(edit self, cloth: Int, which: Int) {
+  var changed = copy @cloths[cloth]
+  line = @likely_reading(changed, changed.tags[which])
+  rolls = changed.rolls.filter_map(roll => {
+    at = (line - line_at(roll, 0)) * if roll.is_turned { -1 } else { 1 }
+    if 0 <= at <= roll.tape.size + 1 { (roll, at) } else { none }
+  })
+
+  if rolls.is_empty() { return }
+  (roll, at) = @one_of(rolls)
+  sent = if at <= roll.tape.size and @rng.chance(0.3) {
+    json.object().put("at_mm", roll.tape.size - at).put("winding", winding(not roll.is_turned))
+  } else {
+    json.object().put("at_mm", at)
+  }
+
+  reply = @mill.inspector.put("/rolls/{roll.id}/tags/{changed.tags[which].id}", sent.finish())
+  changed.tags[which].finished_mm = line
+  if at > roll.tape.size {
+    expect reply.text_at("error") == "past_the_end"
+  } else if not changed.is_possible() {
+    expect reply.text_at("error") == "doesnt_fit"
+  } else {
+    expect json.decode<Tag>(reply.body) == changed.tags[which]
+    @cloths[cloth] = changed
+  }
+}
+
+fn Day.forget_reading(edit self, cloth: Int, which: Int) {
+  roll = @one_of(@cloths[cloth].rolls)
+  edit tag = @cloths[cloth].tags[which]
+  is_on_roll = tag.finished_mm is some(line) and (roll.tape.has(line) or roll.tape.has(line - 1))
+  status = @mill.inspector.delete("/rolls/{roll.id}/tags/{tag.id}").status()
+  expect status == if is_on_roll { 204 } else { 404 }
+  if is_on_roll { tag.finished_mm = none }
+}
+
+fn Day.strike_out_tag(edit self, cloth: Int, which: Int) {
+  tag = @cloths[cloth].tags.remove(which)
+  expect @mill.manager.delete("/cloths/{@cloths[cloth].id}/tags/{tag.id}").status() == 204
+}
+
+fn Day.take_tag_step(edit self) {
+  cloth = @rng.below(@cloths.size)
+  if @cloths[cloth].tags.is_empty() { return @place_tag(cloth) }
+  which = @rng.below(@cloths[cloth].tags.size)
+  match @rng.below(16) {
+    0..=3 => @place_tag(cloth)
+    4..=5 => @forget_reading(cloth, which)
+    6 => @strike_out_tag(cloth, which)
+    else => @find_tag(cloth, which)
+  }
 }
 
 fn Day.change_roller(edit self) {
@@ -303,10 +388,19 @@ fn check_part_of(whole: Reply, part: Reply) {
   expect shown.all(repeat => all.has(repeat)) and shown.is_empty() == blamed(part).is_empty()
 }
 
+fn Day.check_tags(self, cloth: Cloth) {
+  expect list_at<Tag>(@mill.inspector.get("/cloths/{cloth.id}/tags"), "items")
+    == cloth.tags.sorted_by(tag => (tag.woven_mm, tag.id[..]))
+
+  shown = @mill.inspector.get("/cloths/{cloth.id}")
+  expect (shown.int_at("kept_from_mm"), shown.int_at("kept_to_mm")) == cloth.kept()
+}
+
 fn Day.check_reports(self) {
   var grades = List<Grade>()
   for cloth in @cloths {
     whole = @mill.manager.get("/reports/rolls/{cloth.id}")
+    @check_tags(cloth)
     @check_repeats(cloth, whole)
     for roll in cloth.rolls {
       report = @mill.manager.get("/reports/rolls/{roll.id}")
@@ -325,8 +419,8 @@ fn Day.check_reports(self) {
     == looms.map(loom => plain_mill.total(loom, @cloths, @standard.penalties))
 }
 
-test "the reports agree with a plain model, however the cloth is cut and wound" (seed: u64) {
-  set_time_limit(5m)
+// Each of the day's steps comes after this many that are about tags.
+fn check_day(seed: u64, tag_steps: Int) {
   with_server(() => {
     mill = open_mill()
     var day = Day {
@@ -339,8 +433,21 @@ test "the reports agree with a plain model, however the cloth is cut and wound" 
 
     for id in ["C1", "C10"] { day.weave(id) }
     for _ in 0..50 {
+      for _ in 0..tag_steps { day.take_tag_step() }
       day.take_step()
       day.check_reports()
     }
   })
+}
+
+test "the reports agree with a plain model, however the cloth is cut and wound" (seed: u64) {
+  set_time_limit(5m)
+  check_day(seed, 0)
+}
+
+test "the reports agree with a plain model, whichever tags are found and in whatever order" (
+  seed: u64,
+) {
+  set_time_limit(5m)
+  check_day(seed, 3)
 }

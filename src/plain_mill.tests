@@ -25,6 +25,8 @@ pub data Roll { id: Text, tape: List<Int>, is_turned: Bool, is_cut: Bool = false
 
 pub data Event { id: Text, kind: Text, at_mm: Int }
 
+pub data Tag is Json { id: Text, woven_mm: Int, finished_mm: Int? = none }
+
 pub data Cloth {
   id: Text,
   loom: Text,
@@ -33,10 +35,55 @@ pub data Cloth {
   rolls: List<Roll> = [],
   faults: List<Fault> = [],
   events: List<Event> = [],
+  tags: List<Tag> = [],
 }
 
 pub fn Cloth.whole_tape(self) -> List<Int> { List.filled_by(@finished_mm, number => number) }
-pub fn Cloth.as_woven(self, number: Int) -> Int { number * @woven_mm / @finished_mm }
+
+// Each found tag's finished place and its woven one.
+fn Cloth.found_tags(self) -> List<(Int, Int)> {
+  @tags.filter_map(tag => (try tag.finished_mm, tag.woven_mm))
+}
+
+// Whether the readings could all be true.
+pub fn Cloth.is_possible(self) -> Bool {
+  found = @found_tags()
+  for i, (finished, woven) in found {
+    if finished > woven or @finished_mm - finished > @woven_mm - woven { return false }
+    for (other_finished, other_woven) in found[..i] {
+      (apart, woven_apart) = (finished - other_finished, woven - other_woven)
+      if apart == 0 or apart.sign() != woven_apart.sign() { return false }
+      if apart.abs() > woven_apart.abs() { return false }
+    }
+  }
+
+  true
+}
+
+// How far outward from the nearest found tag an end of the finished cloth was woven, and that tag's
+// woven place.
+fn Cloth.beyond_tags(self, end: Int) -> (Int, Int)? {
+  nearest = @found_tags().sorted_by(tag => (tag.0 - end).abs())
+  (finished, woven) = try nearest.first()
+  distance = (finished - end).abs()
+  next = nearest.get(1) else return (distance * @woven_mm / @finished_mm, woven)
+  (distance * (next.1 - woven).abs() / (next.0 - finished).abs(), woven)
+}
+
+pub fn Cloth.kept(self) -> (Int, Int) {
+  from = @beyond_tags(0).map(((distance, woven)) => max(woven - distance, 0)) else 0
+  to = @beyond_tags(@finished_mm).map(((distance, woven)) => min(woven + distance, @woven_mm))
+  (from, to else @woven_mm)
+}
+
+pub fn Cloth.as_woven(self, number: Int) -> Int {
+  (from, to) = @kept()
+  pins = @found_tags() + [(0, from), (@finished_mm, to)]
+  low = pins.filter(pin => pin.0 <= number).max() else panic("the start is pinned")
+  high = pins.filter(pin => pin.0 >= number).min() else panic("the end is pinned")
+  if low.0 == high.0 { return low.1 }
+  (low.1 * (high.0 - number) + high.1 * (number - low.0)) / (high.0 - low.0)
+}
 
 // Where a fault shows on a tape, and what it's charged there.
 pub data Found { fault: Fault, at_mm: Int, length_mm: Int, points: Int = 0 }
