@@ -1,8 +1,9 @@
 // Fills one cloth to every quota on the built server, with its faults laid out to make the reports
 // as slow and as large as they can be. Then it kills the server, and asks for those reports. Two
-// more cloths have faults that lead the search for repeats into dead ends.
+// more cloths have faults that lead the search for repeats into dead ends, and the last has shrunk
+// differently between each pair of its tags.
 import exec
-import json
+import json { Json }
 import settings
 import tasks
 import web
@@ -63,10 +64,36 @@ fn set_rollers(admin: web.Client, sizes: [Int]) {
   _ = send(admin, "PUT", "/looms/L", "\{\"rollers\":[{rollers.join(",")}]}")
 }
 
-fn finish_cloth(admin: web.Client, loom: web.Client, cloth: Str, roll: Str) {
+fn finish_cloth(
+  admin: web.Client,
+  loom: web.Client,
+  cloth: Str,
+  roll: Str,
+  finished_mm: Int = cloth_mm,
+) {
   _ = send(loom, "PUT", "/cloths/{cloth}/woven", json.object().put("woven_mm", cloth_mm).finish())
-  finishing = json.object().put("finished_mm", cloth_mm).put("roll", roll)
+  finishing = json.object().put("finished_mm", finished_mm).put("roll", roll)
   _ = send(admin, "POST", "/cloths/{cloth}/finishing", finishing.put("winding", "forward").finish())
+}
+
+fn tag_label(i: Int) -> Text { "{i}".pad_end(64, 't') }
+fn tag_woven_mm(i: Int) -> Int { 5_000 + i * 10_000 }
+
+fn tag(i: Int, woven_mm: Int) -> Text {
+  json.object().put("id", tag_label(i)).put("woven_mm", woven_mm).finish()
+}
+
+// Places the most tags allowed, 10 m apart, and finds them at these places on the roll.
+fn find_tags(admin: web.Client, loom: web.Client, cloth: Str, roll: Str, places: [Int]) {
+  _ = tasks.map_index(20, lane => {
+    for i in lane..1_000 by 20 {
+      _ = send(loom, "POST", "/cloths/{cloth}/tags", tag(i, tag_woven_mm(i)))
+      reading = json.object().put("at_mm", places[i]).finish()
+      _ = send(admin, "PUT", "/rolls/{roll}/tags/{tag_label(i)}", reading)
+    }
+  })
+
+  expect_over_quota(loom, "/cloths/{cloth}/tags", tag(1_000, 0))
 }
 
 fn fill_cloth(admin: web.Client, loom: web.Client) {
@@ -77,6 +104,7 @@ fn fill_cloth(admin: web.Client, loom: web.Client) {
 
   expect_over_quota(loom, "/cloths/C/events", event(0))
   finish_cloth(admin, loom, "C", "rest-0")
+  find_tags(admin, loom, "C", "rest-0", List.filled_by(1_000, tag_woven_mm))
 
   // The quota of length is ten times this cloth, so the post that's refused is 1 mm over.
   for _ in 0..9 {
@@ -139,6 +167,27 @@ fn check_dead_ends(admin: web.Client, loom: web.Client) {
   if repeats_among(admin, loom, "chains", chains) != 20 { panic("a repeat was missed") }
 }
 
+data Placed is Json { woven_from_mm: Int }
+
+// There's a fault at each tag, so they're evenly spaced only as woven.
+fn check_uneven_cloth(admin: web.Client, loom: web.Client) {
+  set_rollers(admin, [10_000])
+  _ = send(loom, "POST", "/cloths", `{"id":"uneven"}`)
+  finish_cloth(admin, loom, "uneven", "uneven", 9_000_000)
+  places = List.filled_by(1_000, i => 4_500 + i * 9_000 + i * i % 991)
+  find_tags(admin, loom, "uneven", "uneven", places)
+  _ = tasks.map_index(20, lane => {
+    for i in lane..places.size by 20 {
+      _ = send(admin, "POST", "/rolls/uneven/faults", fault(places[i], 1))
+    }
+  })
+
+  report = timed_get(admin, "/reports/rolls/uneven")
+  if report.at("repeats").item(0).at("occurrences").int() != 1_000 { panic("a mark was missed") }
+  woven = report.at("faults").decode<List<Placed>>().map(it => it.woven_from_mm)
+  if woven != List.filled_by(1_000, tag_woven_mm) { panic("a tag isn't where it was woven") }
+}
+
 fn main() {
   url = settings.url("URL") else panic("URL isn't set")
   var server = start()
@@ -166,7 +215,10 @@ fn main() {
   _ = timed_get(admin, "/rolls/rest-0/faults?limit=200")
   _ = timed_get(admin, "/cloths/C/events?limit=200")
   _ = timed_get(admin, "/cloths/C/rolls?limit=200")
+  _ = timed_get(admin, "/cloths/C/tags?limit=200")
+  _ = timed_get(admin, "/cloths?limit=200")
   check_dead_ends(admin, loom)
+  check_uneven_cloth(admin, loom)
 
   if exec.stop(server, :term, 10s) is not :exited(0) { panic("the server didn't stop cleanly") }
 }
