@@ -31,6 +31,10 @@ pub FaultView is Json
 
 // Returns none if no part of the fault is on this piece.
 pub fn view(id: Str, fault: Fault, piece: Piece, scale: Scale) -> FaultView? {
+  // The scale has no say in where the fault is on the roll.
+  claim result?.at_mm == piece.on_roll(fault.span)?.start
+  claim result?.length_mm == piece.on_roll(fault.span)?.length()
+
   seen = try piece.on_roll(fault.span)
   FaultView {
     id,

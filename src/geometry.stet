@@ -71,6 +71,8 @@ pub fn Piece.on_cloth(self, on_roll: Span) -> Span {
 // Takes a line across the roll, which lies between two of its millimeters, to the finished scale.
 pub fn Piece.line_on_cloth(self, at: Position) -> Position {
   require at <= @length()
+  claim @span.start <= result <= @span.end
+  claim result == max(@cloth_mm(at - 1), @cloth_mm(at))
 
   match @winding {
     :forward => @span.start + at

@@ -339,3 +339,17 @@ pub proof fn totals_ignore_rolls(before: State, after: State, loom: Str, wanted:
   require after.differs_only_in_rolls(before)
   claim loom_total(after, loom, wanted) == loom_total(before, loom, wanted)
 }
+
+// `State.rules` has the other half of these: a change to a tag changes no cloth, roll, fault or
+// standard.
+pub proof fn grade_ignores_tags(before: State, after: State, id: Str, roll: Roll) {
+  require after.differs_only_in_tags(before), before.cloths.has(roll.cloth)
+  claim roll_grade(after, id, roll) == roll_grade(before, id, roll)
+  claim score(after, roll.cloth, roll.piece.span, after.standard().penalties)
+    == score(before, roll.cloth, roll.piece.span, before.standard().penalties)
+}
+
+pub proof fn totals_ignore_tags(before: State, after: State, loom: Str, wanted: WantedTotals) {
+  require after.differs_only_in_tags(before)
+  claim loom_total(after, loom, wanted) == loom_total(before, loom, wanted)
+}

@@ -92,10 +92,7 @@ fn undo_finishing(person: SignedIn<Text>, request: Request, id: Label) -> Respon
     cloth.stage = :woven(shrinkage.woven_mm)
     state.cloths.put(id, cloth)
     for roll in state.rolls.all_with_key(it => it.cloth, id).keys() { state.rolls.remove(roll) }
-    for key in state.tags.all().under(id).keys() {
-      _ = state.tags.update(key, tag => { tag.finished_mm = none })
-    }
-
+    state.forget_readings(id)
     http.empty(204)
   })
 }

@@ -68,7 +68,12 @@ pub EventIndexes is store.Indexes<(Text, Text), Event> {
 // found it, on the finished scale of the whole cloth.
 pub data Tag { woven_mm: Position, finished_mm: Position? = none }
 
-pub fn Tag.pin(self) -> Pin? { Pin { finished_mm: try @finished_mm, woven_mm: @woven_mm } }
+pub fn Tag.pin(self) -> Pin? {
+  claim result?.finished_mm == @finished_mm
+  claim if result is some(pin) { pin.woven_mm == @woven_mm }
+
+  Pin { finished_mm: try @finished_mm, woven_mm: @woven_mm }
+}
 
 pub data TagIndexes { place: store.Index<(Text, Int)> }
 
@@ -120,6 +125,19 @@ pub fn State.loom_of(self, roll: Roll) -> Text {
 
 // Returns none until the cloth is finished.
 pub fn State.scale(self, cloth: Str) -> Scale? {
+  claim result?.whole == @cloths.row(cloth)?.shrinkage()
+  claim every label: Text {
+    if result is some(scale) and @tags.row((cloth, label))?.pin() is some(pin) {
+      scale.tags.has(pin)
+    }
+  }
+
+  claim if result is some(scale) {
+    every pin in scale.tags {
+      any label: Text { @tags.row((cloth, label))?.pin() == pin }
+    }
+  }
+
   whole = try @cloths.get(cloth)?.shrinkage()
   in_order = @tags.all_by(it => it.place).under(cloth).values()
   Scale(whole, in_order.filter_map(tag => tag.pin()))
@@ -129,12 +147,51 @@ pub fn State.scale_of(self, roll: Roll) -> Scale {
   @scale(roll.cloth) else panic("only a finished cloth has rolls")
 }
 
+pub proof fn found_tag_maps_exactly(
+  state: State,
+  cloth: Text,
+  label: Text,
+  tag: Tag,
+  at: Position,
+) {
+  require state.tags.row((cloth, label)) == tag, tag.finished_mm == at
+  claim if state.scale(cloth) is some(scale) { scale.as_woven(at) == tag.woven_mm }
+}
+
 fn State.has_readings(self, cloth: Str) -> Bool {
-  @tags.all().under(cloth).values().any(tag => tag.finished_mm is not none)
+  claim result == any label: Text { @tags.row((cloth, label))?.finished_mm is not none }
+
+  for row in @tags.all().under(cloth) {
+    if row.value().finished_mm is none { continue }
+    prove @tags.row((cloth, row.key().1))?.finished_mm is not none
+    return true
+  }
+
+  false
+}
+
+pub fn State.forget_readings(edit self, cloth: Str) {
+  claim every label: Text { @tags.row((cloth, label))?.finished_mm is none }
+
+  keys = @tags.all().under(cloth).keys()
+  for done, key in keys {
+    invariant every i in 0..done { @tags.row(keys[i])?.finished_mm is none }
+
+    _ = @tags.update(key, tag => { tag.finished_mm = none })
+  }
 }
 
 // Whether the tag with this label can be found at `pin`, given the cloth's other tags.
 pub fn State.fits(self, cloth: Str, label: Str, pin: Pin) -> Bool {
+  claim result
+    == (@cloths.row(cloth)?.shrinkage() is some(lengths)
+      and pin.fits_in(lengths)
+      and every other: Text {
+        if other != label and @tags.row((cloth, other))?.pin() is some(found) {
+          pin.fits_with(found)
+        }
+      })
+
   whole = @cloths.get(cloth)?.shrinkage() else return false
   for row in @tags.all().under(cloth) {
     other = row.value().pin() else continue
@@ -146,6 +203,10 @@ pub fn State.fits(self, cloth: Str, label: Str, pin: Pin) -> Bool {
 
 pub spec fn State.differs_only_in_rolls(self, other: State) -> Bool {
   identical(self, State { ..other, rolls: @rolls })
+}
+
+pub spec fn State.differs_only_in_tags(self, other: State) -> Bool {
+  identical(self, State { ..other, tags: @tags })
 }
 
 spec fn State.has_rolls_within_cloths(self) -> Bool {
