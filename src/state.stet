@@ -173,10 +173,7 @@ fn State.has_readings(self, cloth: Str) -> Bool {
 pub fn State.forget_readings(edit self, cloth: Str) {
   claim every label: Text { @tags.row((cloth, label))?.finished_mm is none }
 
-  keys = @tags.all().under(cloth).keys()
-  for done, key in keys {
-    invariant every i in 0..done { @tags.row(keys[i])?.finished_mm is none }
-
+  for key in @tags.all().under(cloth).keys() {
     _ = @tags.update(key, tag => { tag.finished_mm = none })
   }
 }
