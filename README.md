@@ -34,6 +34,26 @@ This takes a cloth from the loom to its report:
 The report gives the roll 6 points and the first grade. It traces the bar to the stop at 10 m, and
 the oil spots, which shrank to 400 mm apart, to the take-up roller.
 
+Cloth also loses its ends in finishing, and doesn't shrink evenly. So a loom can tag the selvedge, and
+an inspector can say where each tag turned up:
+
+    call $loom POST /cloths '{"id":"C2"}'
+    call $loom POST /cloths/C2/tags '{"id":"T1","woven_mm":10000}'
+    call $loom POST /cloths/C2/events '{"kind":"stop","at_mm":30000}'
+    call $loom POST /cloths/C2/tags '{"id":"T2","woven_mm":50000}'
+    call $loom PUT /cloths/C2/woven '{"woven_mm":100000}'
+
+    call $me POST /cloths/C2/finishing '{"finished_mm":90000,"roll":"R2","winding":"forward"}'
+    call $me POST /rolls/R2/faults '{"kind":"bar","at_mm":25200,"length_mm":100}'
+    call $me PUT /rolls/R2/tags/T1 '{"at_mm":7200}'
+    call $me PUT /rolls/R2/tags/T2 '{"at_mm":43200}'
+    call $me GET /cloths/C2
+    call $me GET /reports/rolls/R2
+
+Until the tags are found, the bar seems to have been woven at 28 m, where nothing happened. With them,
+the report traces it to the stop at 30 m, and the cloth's `kept_from_mm` says that about 2 m were
+trimmed from its start.
+
 ## Routes
 
 Lengths are whole millimeters. A loom measures the cloth as it's woven, and an inspector measures
@@ -47,14 +67,17 @@ inspector may. A field with a `?` may be left out.
 | | `GET /healthz` | |
 | A loom | `POST /cloths` | `id` |
 | | `POST /cloths/:id/events` | `kind` (`stop` or `yarn_change`), `at_mm`, `note?` |
+| | `POST /cloths/:id/tags` | `id`, `woven_mm` |
 | | `PUT /cloths/:id/woven` | `woven_mm`, when the cloth comes off the loom |
 | An inspector | `POST /cloths/:id/finishing` | `finished_mm` of the whole cloth, its first `roll`, `winding` |
-| | `DELETE /cloths/:id/finishing` | Undoes that and any cuts, if the cloth has no faults |
+| | `DELETE /cloths/:id/finishing` | Undoes that, any cuts and any readings of tags, if the cloth has no faults |
 | | `POST /rolls/:id/cut` | `at_mm`, and new labels for the `head` (the outer part) and the `tail` |
 | | `PUT /rolls/:id/winding` | `winding` |
 | | `POST /rolls/:id/faults` | `kind`, `at_mm`, `length_mm?` (1), `note?`, and `winding?` if the roll may have been rewound since it was measured |
 | | `DELETE /rolls/:id/faults/:fault` | Withdraws their own. A manager can withdraw any |
-| | `GET /looms`, `/standard`, `/cloths`, `/cloths/:id`, `/cloths/:id/events`, `/cloths/:id/rolls`, `/rolls/:id`, `/rolls/:id/faults` | |
+| | `PUT /rolls/:id/tags/:tag` | `at_mm` where it was found, and `winding?` as for a fault. Replaces any earlier reading |
+| | `DELETE /rolls/:id/tags/:tag` | Forgets the reading of a tag that's on that roll, whoever made it |
+| | `GET /looms`, `/standard`, `/cloths`, `/cloths/:id`, `/cloths/:id/events`, `/cloths/:id/tags`, `/cloths/:id/rolls`, `/rolls/:id`, `/rolls/:id/faults` | |
 | | `PUT /password`, `POST /logout` | The first takes `old_password` and `new_password` |
 | A manager | `GET /reports/rolls?loom=` | The grade of each uncut roll |
 | | `GET /reports/rolls/:id` | Its grade, each fault's points and likely causes, and its repeats |
@@ -63,6 +86,7 @@ inspector may. A field with a `?` may be left out.
 | | `PUT /looms/:id` | `rollers`, each with a `name` and a `circumference_mm` |
 | | `POST`, `DELETE /looms/:id/key` | Issues or revokes the loom's bearer `key`. Ten minutes after login, issuing takes your `password` |
 | | `DELETE /cloths/:id/events/:event` | Strikes out a wrong event |
+| | `DELETE /cloths/:id/tags/:tag` | Strikes out a wrong tag, found or not |
 | | `GET`, `POST /people`, `DELETE /people/:id` | `name`, `password`, `role` (`inspector`, `manager` or `admin`) |
 
 A list is `{"items": […], "next": …}`. Pass `next` as `?cursor=`, and up to 200 as `?limit=`. A list
@@ -88,6 +112,13 @@ A fault is due the most points of any band that its length reaches, and a long o
 at a time. A roll is `first`, `second` or `reject`, by its points per 100 m. NOTES.md has the finer
 rules, and the limits.
 
+A tag has an `id`, a `woven_mm`, and a `finished_mm` on the whole cloth's scale, which is null until it's
+found. A cloth's `kept_from_mm` and `kept_to_mm` say where its two ends were woven, and are null until it's
+finished. A place is mapped in proportion between the found tags or ends on either side of it, and every
+woven place, likely event and repeat goes by the tags as they are now. A reading gets 422 `doesnt_fit` if it
+would put two tags at one place or out of order, or a tag farther from another, or from an end, than it was
+woven. The wrong reading may be an earlier one, so check the neighbors too.
+
 A fault has up to one likely stop and one likely yarn change. Each is looked for within `event_reach_mm`
 of where the fault starts as woven, and failing that, of where it ends. Its `near` says which, `start` or
 `end`, and its `distance_mm` is measured from there.
@@ -102,6 +133,10 @@ marks of a 1,000 mm one. The report may then name the larger roller or none, so 
 - **A roll that nobody has inspected shows as first grade.** A grade goes by the faults posted so far.
 - **Changing a loom's rollers changes the causes given for its old cloth.** Every report uses the
   rollers that the loom has today.
+- **The kept ends are estimates.** Nothing measures what was trimmed. The cloth beyond the outermost tags is
+  taken to have shrunk as it did between the nearest two, so places there are the least sure.
+- **A misread tag that still fits shifts the causes around it,** as far as the next found tag on each side,
+  and out to the cloth's end if it's one of the two nearest that end. Read it again, or forget the reading.
 - **Removing a manager doesn't end the loom keys that they issued, so issue new ones.** Until then,
   anyone who kept a copy can post as that loom.
 
@@ -121,6 +156,7 @@ About the reports:
 - **Grades** follow the mill's own limits exactly, with no error from rounding. A roll's report has
   the same grade as its line in the list, and its faults' points add up to its own.
 - **Reversing a roll keeps its grade,** and neither that nor a cut changes a loom's total.
+- **Tags change no points,** grade or loom's total, and no fault's place on a roll.
 - **Repeats are genuine.** A repeat's marks are of one kind. Each gap is one turn of the roller or two,
   to within the mill's tolerance of one turn, and never two twice running. Leaving out each mark that
   follows a missed turn, it has at least the mill's number, which is 3 or more. Its `spacing_mm` is
@@ -138,14 +174,20 @@ About places in the cloth:
 - **A cut** stores two parts that together are the whole roll. Every roll and every new fault lies
   within a finished cloth, and a cloth that has faults keeps its rolls. That a cut or a fault is
   stored at the place that was sent is only tested.
-- **Shrinkage** is undone in proportion, rounding down, and never merges or reorders two places.
+- **Shrinkage** is undone in proportion between neighboring found tags and kept ends, rounding down, or
+  over the whole cloth if no tag is found. A found tag maps exactly to where it was woven, and no two places
+  are merged, swapped or mapped outside the woven cloth. How far out the kept ends are estimated to be is
+  only tested. So is that the reports and lists show the places that this mapping gives.
+- **A reading** is stored only if it fits the cloth's ends and each of its other found tags, and none
+  outlasts the cloth's finishing. No cut or rewinding changes a tag, and no route edits its woven place.
+  That a reading is stored at the place that was sent is only tested.
 
 About who may write, by any route:
 
-- **Only a manager** changes the standard or a loom's rollers, strikes out an event, or withdraws
-  someone else's fault.
-- **Only a cloth's own loom** starts it, gives its woven length or posts its events. Which loom a key
-  belongs to is checked on every call, and that check is only tested.
+- **Only a manager** changes the standard or a loom's rollers, strikes out an event or a tag, or
+  withdraws someone else's fault.
+- **Only a cloth's own loom** starts it, gives its woven length or posts its events and tags. Which loom
+  a key belongs to is checked on every call, and that check is only tested.
 
 Those proofs are about the calculations and the stored rows, and trust the store and sign-in. They say
 nothing about a request that's refused or that panics, so they don't show that a good one is accepted.
@@ -153,21 +195,23 @@ nothing about a request that's refused or that panics, so they don't show that a
 ## What's checked as it runs
 
 The rules on stored rows (`State.rules`) are also checked on every write, and a write that would break
-one saves nothing. There are two exceptions. That a loom's key changes no finishing, roll or fault is
-only checked. That a roll lies within its cloth is only proved, of a mill that began empty.
+one saves nothing. There are two exceptions. That a loom's key changes no finishing, roll, fault or
+reading is only checked. That a roll lies within its cloth is only proved, of a mill that began empty.
 
 ## What's only tested
 
 - **That the routes accept good requests, and send the right answers.** src/agreement.tests sends drawn
-  cuts, rewindings, faults, events, rollers and standards through them. After each step it compares the
-  reports with a plain model, src/plain_mill.tests. Its looms have one roller each, so through the
-  routes, several rollers, periods and paging have only examples. src/repeats.tests draws marks for
-  several rollers, with some of them missed.
+  cuts, rewindings, faults, events, tags, readings, rollers and standards through them. As it goes, it
+  compares the reports with a plain model, src/plain_mill.tests. Its looms have one roller each, so
+  through the routes, several rollers, periods and paging have only examples. src/repeats.tests draws
+  marks for several rollers, with some of them missed.
+- **That the order in which tags were found makes no difference.** No order is stored, and the plain model
+  has none.
 - **That a roll's report comes within 10 seconds.** test/largest.stet asks for it on cloths that have
-  the most faults allowed, laid out to be slow.
+  the most faults allowed, laid out to be slow. The largest also has 1,000 found tags.
 - **That a list refuses a query name that it doesn't take.** A list that skips that check doesn't
   compile, but the check itself is only tested.
 - **Who else may use each route,** including who issues keys and adds people.
-- **That no event lies past its cloth's end,** and the quotas.
+- **That no event or tag lies past its cloth's end,** and the quotas.
 - **That acknowledged writes survive** crashes, power losses and disk faults, and that a retry within a
   day, with the same idempotency key, doesn't post twice.

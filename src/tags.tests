@@ -333,3 +333,21 @@ test "a reading that arrives as the finishing is undone isn't kept" {
     expect statuses is (200 | 404, 204) and readings(mill) == [none, none, none]
   })
 }
+
+test "whatever fails, a tag or a reading that's acknowledged is kept" {
+  set_time_limit(5m)
+  with_server(() => {
+    mill = open_mill()
+    tagged_cloth(mill, "forward")
+    (placed, found) = simulate(
+      () => tasks.all(
+        () => mill.loom.post("/cloths/C1/tags", tag_at("T4", 95_000)),
+        () => find(mill, "R", "T1", 7_200),
+      )
+    )
+
+    if placed.end is :status(201) { expect tags_of(mill, "C1").any(it => it.id == "T4") }
+    if found.end is :status(200) { expect readings(mill)[0] == 7_200 }
+    expect kept(mill) == (if readings(mill)[0] is none { 0 } else { 2_000 }, 100_000)
+  })
+}
