@@ -1,10 +1,14 @@
 # Notes
 
 ## Open questions about the spec
-None.
+- **Should extra points be able to pass the cap?** Their ticket charges up to 1,000 on top of the table's,
+  and doesn't mention the cap. SPEC.md says that points never exceed the cap for any one meter, so the cap
+  holds. Under the first standard, an oil spot with 10 extra points is charged 4, and extra points add
+  nothing to a fault that's already due 4. So one glaring fault can't reject a long roll by itself.
 
 ## Rules that must always hold
-1. Penalty points are whole numbers, and no meter is charged more than the mill's cap.
+1. Penalty points are whole numbers, and no meter is charged more than the mill's cap, extra points
+   included.
 2. A fault is never let off its points, except by that cap.
 3. Cutting or reversing a roll never moves a fault to a different place in the original cloth.
 4. Cutting or reversing a roll never changes its loom's total, and reversing it never changes its
@@ -21,6 +25,8 @@ None.
     or mapped outside it.
 12. Tags never change points, a grade, a loom's total or a fault's place on a roll.
 13. Cutting or rewinding moves no tag, and the order in which tags were found makes no difference.
+14. Extra points change no fault's place, likely events or repeats.
+15. Cloth whose faults have no extra points is scored by the mill's table alone.
 
 ## Other rules
 - A cloth can't be finished before its loom has posted its length, or be longer than it was woven.
@@ -52,6 +58,11 @@ None.
   on a forward roll, but 8 on a backward one.
 - Where faults share a cap, the one that was woven first is charged first, or at one place, the one
   that was posted first.
+- A fault's extra points are due with its first meter as woven, even if the table gives that none. They
+  share the cap like any others, so they can leave less for the next fault. What doesn't fit is let off,
+  and isn't carried to the fault's later meters. `extra_points` still shows what was posted.
+- If a cut runs through a fault, each roll is due all of its extra points, where its own part begins as
+  woven. The loom is due them once.
 - A roll is graded on the faults posted so far, so one that nobody has inspected is of the first grade,
   and its cloth lowers its loom's points per 100 m.
 - A new standard regrades old rolls, and old cloth is compared with the rollers that its loom has today.
@@ -88,4 +99,4 @@ None.
   managers replace its key at once, one of them may get 409 `already_replaced`.
 - A loom has up to 20 rollers. A cloth is up to 10 km long, with up to 20,000 events, 1,000 tags,
   2,000 roll labels, and 5,000 faults that add up to 100 km. A note is up to 500 bytes, a body 64 KiB,
-  and a band's points or the cap 1,000.
+  and a band's points, a fault's extra points or the cap 1,000.
