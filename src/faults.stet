@@ -6,6 +6,7 @@ import server/verbs { Verbs }
 import ./geometry { Piece, Span, Winding }
 import ./paging { CheckedQuery, Page, Paging }
 import ./scale { Scale }
+import ./scoring { Points }
 import ./state { database, Fault, Role, State }
 import ./units { FaultKind, Label, Length, meter, Note, Position }
 
@@ -24,6 +25,7 @@ pub data FaultView {
   length_mm: Int,
   woven_from_mm: Int,
   woven_to_mm: Int,
+  extra_points: Int,
   note: Text,
 }
 
@@ -43,6 +45,7 @@ pub fn view(id: Str, fault: Fault, piece: Piece, scale: Scale) -> FaultView? {
     length_mm: seen.length(),
     woven_from_mm: scale.as_woven(fault.span.start),
     woven_to_mm: scale.as_woven(fault.span.end),
+    extra_points: fault.extra_points,
     note: fault.note,
   }
 }
@@ -54,6 +57,7 @@ data NewFault {
   at_mm: Position,
   length_mm: Length = 1,
   winding: Winding? = none,
+  extra_points: Points = 0,
   note: Note = "",
 }
 
@@ -70,7 +74,14 @@ fn add_fault(person: SignedIn<Text>, request: Request, id: Label, new: NewFault)
 
     as_measured = roll.piece.wound(new.winding else roll.piece.winding)
     span = as_measured.on_cloth(Span { start: new.at_mm, end })
-    fault = Fault { kind: new.kind, span, note: new.note, inspector: tx.user_id }
+    fault = Fault {
+      kind: new.kind,
+      span,
+      note: new.note,
+      inspector: tx.user_id,
+      extra_points: new.extra_points,
+    }
+
     fault_id = tx.new_id()
     state.faults.insert((roll.cloth, fault_id), fault)
     check_quota(state, roll.cloth)

@@ -1,6 +1,8 @@
 import tasks
-import server/scenarios
-import ./scenes { cut_at, fault_at, finished_cloth, hired, open_mill, with_server }
+import server/scenarios { kill, start }
+import ./scenes {
+  cut_at, fault_at, finished_cloth, glaring_fault_at, hired, open_mill, with_server,
+}
 
 with scenarios
 
@@ -59,6 +61,47 @@ test "a fault has to fit on its roll, and have a kind in lower case" {
     expect mill.inspector.post("/rolls/R1/faults", fault_at("slub", 5, 0)).status() == 400
     expect mill.inspector.post("/rolls/R1/faults", fault_at("Slub", 5, 1)).status() == 400
     expect mill.inspector.post("/rolls/R2/faults", fault_at("slub", 5, 1)).status() == 404
+  })
+}
+
+test "a fault shows its extra points as they were posted, or 0, even after a restart" {
+  with_server(() => {
+    mill = open_mill()
+    finished_cloth(mill, "C1", "R1", finished_mm: 100_000)
+    for (fault, extra_points) in [
+      (glaring_fault_at("oil", 10_000, 1, 2), 2),
+      (fault_at("slub", 20_000, 100), 0),
+      (glaring_fault_at("oil", 30_000, 1, 1_000), 1_000),
+    ] {
+      posted = mill.inspector.post("/rolls/R1/faults", fault)
+      expect posted.status() == 201 and posted.int_at("extra_points") == extra_points
+    }
+
+    if each(false, true) {
+      kill()
+      start([])
+    }
+
+    (listed, report) =
+      (mill.inspector.get("/rolls/R1/faults"), mill.manager.get("/reports/rolls/R1"))
+    expect [0, 1, 2].map(i => listed.int_at("items.{i}.extra_points")) == [2, 0, 1_000]
+    expect [0, 1, 2].map(i => report.int_at("faults.{i}.extra_points")) == [2, 0, 1_000]
+  })
+}
+
+test "extra points have to be a whole number from 0 to 1,000" {
+  with_server(() => {
+    mill = open_mill()
+    finished_cloth(mill, "C1", "R1", finished_mm: 100_000)
+    fault = glaring_fault_at("oil", 5, 1, 0)
+    for bad in ["-1", "1001", "1.5", `"2"`, `""`, "null", "true", "[2]", "18446744073709551618"] {
+      reply = mill.inspector.post("/rolls/R1/faults", fault.replace(":0", ":{bad}"))
+      expect reply.status() == 400 and reply.text_at("error") == "bad_request"
+    }
+
+    expect mill.inspector.get("/rolls/R1/faults").int_at("items.size") == 0
+    expect mill.inspector.post("/rolls/R1/faults", fault).status() == 201
+    expect mill.manager.get("/reports/rolls/R1").int_at("faults.0.points") == 1
   })
 }
 

@@ -56,6 +56,11 @@ pub fn fault_at(kind: Str, at_mm: Int, length_mm: Int) -> Text {
   json.object().put("kind", kind).put("at_mm", at_mm).put("length_mm", length_mm).finish()
 }
 
+pub fn glaring_fault_at(kind: Str, at_mm: Int, length_mm: Int, extra_points: Int) -> Text {
+  place = json.object().put("at_mm", at_mm).put("length_mm", length_mm)
+  place.put("kind", kind).put("extra_points", extra_points).finish()
+}
+
 pub fn tag_at(id: Str, woven_mm: Int) -> Text {
   json.object().put("id", id).put("woven_mm", woven_mm).finish()
 }

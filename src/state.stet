@@ -5,6 +5,7 @@ import server/saved_state { Tx }
 import server/store
 import ./geometry { Piece, Shrinkage, Span }
 import ./scale { Pin, Scale }
+import ./scoring { Points }
 import ./standard { Standard }
 import ./units { FaultKind, Label, Length, Note, Position }
 
@@ -93,8 +94,14 @@ pub RollIndexes is store.Indexes<Text, Roll> {
 }
 
 // `span` is on the finished scale of the whole cloth, and `inspector` is the id of whoever posted
-// it.
-pub data Fault { kind: FaultKind, span: Span, note: Note, inspector: Text }
+// it. `extra_points` are due on top of what the mill's table gives it.
+pub data Fault {
+  kind: FaultKind,
+  span: Span,
+  note: Note,
+  inspector: Text,
+  extra_points: Points = 0,
+}
 
 pub type State {
   // It has one row at most. As a plain field, it would be copied by every change.
