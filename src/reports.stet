@@ -47,7 +47,7 @@ fn faults_within(state: State, cloth: Str, span: Span) -> (List<Scored>, List<Fl
 
     fault = row.value()
     part = fault.span.overlap(span) else continue
-    flaws.push(Flaw { kind: fault.kind, span: part })
+    flaws.push(Flaw { kind: fault.kind, span: part, extra_points: fault.extra_points })
     scored.push(Scored { id: row.key().1, fault, points: 0 })
   }
 
@@ -58,6 +58,7 @@ spec fn are_parts_of(flaws: [Flaw], found: [Scored], state: State, cloth: Str, s
   flaws.size == found.size and every i, it in found {
     state.faults.row((cloth, it.id)) == it.fault
       and flaws[i].kind == it.fault.kind
+      and flaws[i].extra_points == it.fault.extra_points
       and it.fault.span.overlap(span) == flaws[i].span
   }
 }

@@ -40,10 +40,16 @@ pub fn open_mill() -> Mill {
   }
 }
 
-// Weaves 100 m, which become one roll that's wound forward.
-pub fn finished_cloth(mill: Mill, cloth: Str, roll: Str, finished_mm: Int = 80_000) {
+// Weaves a cloth, which becomes one roll that's wound forward.
+pub fn finished_cloth(
+  mill: Mill,
+  cloth: Str,
+  roll: Str,
+  finished_mm: Int = 80_000,
+  woven_mm: Int = 100_000,
+) {
   _ = mill.loom.post("/cloths", json.object().put("id", cloth).finish())
-  _ = mill.loom.put("/cloths/{cloth}/woven", `{"woven_mm":100000}`)
+  _ = mill.loom.put("/cloths/{cloth}/woven", json.object().put("woven_mm", woven_mm).finish())
   sent = json.object().put("finished_mm", finished_mm).put("roll", roll).put("winding", "forward")
   expect mill.inspector.post("/cloths/{cloth}/finishing", sent.finish()).status() == 201
 }

@@ -53,10 +53,13 @@ fn points_due(bands: [Band], length: Int) -> Points {
 }
 
 // A fault, or the part of one that's on the stretch being scored.
-pub data Flaw { kind: FaultKind, span: Span }
+pub data Flaw { kind: FaultKind, span: Span, extra_points: Points }
+
+// A band's points and a fault's extra points together.
+pub type TotalPoints = Int where 0 <= it <= 2_000
 
 // Points for one meter or less of a flaw, placed where that part begins. `flaw` is its index.
-pub data Penalty { flaw: Size, at: Position, points: Points }
+pub data Penalty { flaw: Size, at: Position, points: TotalPoints }
 
 // Returns the points that each flaw is charged. All of them lie within `stretch`.
 pub fn points_by_flaw(flaws: [Flaw], stretch: Span, table: PenaltyTable) -> List<Int> {
@@ -138,13 +141,16 @@ pub spec fn has_each_meter_once(penalties: [Penalty], flaws: [Flaw]) -> Bool {
   }
 }
 
-// What the table asks for the meter of a flaw that begins at `at`, before the cap.
+// What's due for the meter of a flaw that begins at `at`, before the cap. Only its first meter has
+// its extra points.
 pub spec fn due_at(flaw: Flaw, at: Position, table: PenaltyTable) -> Int {
   length = if at + meter <= flaw.span.end { meter } else { flaw.span.end - at }
-  match table.bands_by_kind.get(flaw.kind) {
+  by_table = match table.bands_by_kind.get(flaw.kind) {
     some(own_bands) => points_due(own_bands, length)
     none => points_due(table.bands, length)
   }
+
+  if at == flaw.span.start { by_table + flaw.extra_points } else { by_table }
 }
 
 fn penalties_due(flaws: [Flaw], table: PenaltyTable) -> List<Penalty> {
@@ -167,10 +173,11 @@ fn penalties_due(flaws: [Flaw], table: PenaltyTable) -> List<Penalty> {
         count_at(due, i, place) == if is_done { 1 } else { 0 }
       }
 
+      extra = if at == flaw.span.start { flaw.extra_points } else { 0 }
       due.push(Penalty {
         flaw: index,
         at,
-        points: points_due(bands, min(flaw.span.end - at, meter)),
+        points: points_due(bands, min(flaw.span.end - at, meter)) + extra,
       })
     }
   }

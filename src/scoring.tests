@@ -1,5 +1,5 @@
-fn flaw_at(kind: FaultKind, at: Position, length: Int) -> Flaw {
-  Flaw { kind, span: Span { start: at, end: at + length } }
+fn flaw_at(kind: FaultKind, at: Position, length: Int, extra_points: Points = 0) -> Flaw {
+  Flaw { kind, span: Span { start: at, end: at + length }, extra_points }
 }
 
 fn scored(flaws: [Flaw]) -> List<Int> {
@@ -27,6 +27,23 @@ test "faults share a cap if they're less than a meter apart, whatever their orde
 test "bands may be in any order, and a fault that's shorter than all of them is free" {
   bands = [Band { from_mm: 50, points: 9 }, Band { from_mm: 10, points: 2 }]
   expect [9, 10, 50].map(length => points_due(bands, length)) == [0, 2, 9]
+}
+
+test "extra points go with a fault's first meter, and what the cap lets off isn't carried on" {
+  expect scored([flaw_at("oil", 0, 1, extra_points: 2)]) == [3]
+  expect scored([flaw_at("bar", 500, 2_010, extra_points: 3)]) == [4, 4, 1]
+}
+
+test "extra points share the cap with the faults on either side" {
+  oil = flaw_at("oil", 1_000, 1, extra_points: 2)
+  expect scored([flaw_at("hole", 1, 1), oil]) == [2, 2]
+  expect scored([oil, flaw_at("hole", 1_999, 1)]) == [3, 1]
+  expect scored([flaw_at("hole", 0, 1), oil, flaw_at("hole", 2_000, 1)]) == [2, 3, 2]
+}
+
+test "the most extra points on top of the most that a band gives come to the largest cap" {
+  table = PenaltyTable { cap_per_meter: 1_000, bands: [Band { from_mm: 1, points: 1_000 }] }
+  expect charges([flaw_at("oil", 0, 1, extra_points: 1_000)], table).map(it => it.points) == [1_000]
 }
 
 // Places and lengths are near multiples of a quarter meter, so that they're often a meter apart.
