@@ -79,11 +79,14 @@ fn Day.rewind(edit self, cloth: Int, index: Int) {
   roll.tape.reverse()
 }
 
-// Now and then, the fault was measured while the roll was wound the other way.
+// Now and then, the fault was measured while the roll was wound the other way. Only the first
+// cloth gets extra points, so that there's always one with none.
 fn Day.post_fault(edit self, cloth: Int, index: Int, kind: Str, at: Int, length: Int) {
   is_from_other_end = @rng.chance(0.2)
+  extra_points = if cloth == 0 { @one_of([0, 0, 0, 1, 1, 2, 5, 12]) } else { 0 }
   roll = @cloths[cloth].rolls[index]
   var sent = json.object().put("kind", kind).put("length_mm", length)
+  if extra_points > 0 { sent = sent.put("extra_points", extra_points) }
   if is_from_other_end and at + length <= roll.tape.size {
     sent =
       sent.put("at_mm", roll.tape.size - at - length).put("winding", winding(not roll.is_turned))
@@ -98,7 +101,7 @@ fn Day.post_fault(edit self, cloth: Int, index: Int, kind: Str, at: Int, length:
   }
 
   (a, b) = (roll.tape[at], roll.tape[at + length - 1])
-  fault = Fault { id: reply.text_at("id"), kind, first: min(a, b), last: max(a, b) }
+  fault = Fault { id: reply.text_at("id"), kind, first: min(a, b), last: max(a, b), extra_points }
   @cloths[cloth].faults.push(fault)
 }
 
@@ -299,6 +302,7 @@ data SeenFault is Json {
   length_mm: Int,
   woven_from_mm: Int,
   woven_to_mm: Int,
+  extra_points: Int,
   points: Int,
 }
 
@@ -317,6 +321,7 @@ fn Day.check_points(self, cloth: Cloth, roll: Roll, report: Reply) {
     length_mm: it.length_mm,
     woven_from_mm: cloth.as_woven(it.fault.first),
     woven_to_mm: cloth.as_woven(it.fault.last + 1),
+    extra_points: it.fault.extra_points,
     points: it.points,
   })
 }

@@ -19,7 +19,7 @@ pub data Standard {
 pub Standard is Json
 
 // `first` and `last` are the lowest and the highest number that the fault covers.
-pub data Fault { id: Text, kind: Text, first: Int, last: Int }
+pub data Fault { id: Text, kind: Text, first: Int, last: Int, extra_points: Int }
 
 pub data Roll { id: Text, tape: List<Int>, is_turned: Bool, is_cut: Bool = false }
 
@@ -100,6 +100,7 @@ pub fn Cloth.found_on(self, tape: [Int], table: Penalties) -> List<Found> {
       due.grow_by(points, (part[0], found.size))
     }
 
+    due.grow_by(fault.extra_points, (numbers[0], found.size))
     found.push(Found { fault, at_mm, length_mm: numbers.size })
   }
 

@@ -50,11 +50,18 @@ test "the most extra points on top of the most that a band gives come to the lar
 type Quarters = Int where 0 <= it <= 12
 type Nudge = Int where 0 <= it <= 2
 type SmallCap = Int where 1 <= it <= 9
-data Drawn { at: (Quarters, Nudge), length: (Quarters, Nudge), is_hole: Bool }
+type FewPoints = Int where 0 <= it <= 10
+
+data Drawn {
+  at: (Quarters, Nudge),
+  length: (Quarters, Nudge),
+  is_hole: Bool,
+  extra_points: FewPoints?,
+}
 
 fn Drawn.flaw(self) -> Flaw {
   length = max(@length.0 * 250 + @length.1 - 1, 1)
-  flaw_at(if @is_hole { "hole" } else { "slub" }, @at.0 * 250 + @at.1, length)
+  flaw_at(if @is_hole { "hole" } else { "slub" }, @at.0 * 250 + @at.1, length, @extra_points else 0)
 }
 
 // The model lays out each point that's due. It keeps one unless that would make `cap + 1` of them
@@ -63,6 +70,7 @@ fn model_total(flaws: [Flaw], cap: Int) -> Int {
   var due = List<Int>(), kept = List<Int>()
   for flaw in flaws {
     var at = Int(flaw.span.start)
+    due.grow_by(flaw.extra_points, at)
     while at < flaw.span.end {
       left = flaw.span.end - at
       steps: List<Int> = if flaw.kind == "hole" { [0, 0, 25, 25] } else { [0, 75, 150, 230] }
@@ -91,4 +99,13 @@ test "the total agrees with a plain model" (drawn: List<Drawn>, cap: SmallCap) {
 test "one more fault never lowers the total" (drawn: List<Drawn>, extra: Drawn, cap: SmallCap) {
   flaws = drawn.map(it => it.flaw())
   expect total_of(flaws + [extra.flaw()], cap) >= total_of(flaws, cap)
+}
+
+test "extra points never lower the total, or raise it by more than themselves" (
+  drawn: List<Drawn>,
+  cap: SmallCap,
+) {
+  flaws = drawn.map(it => it.flaw())
+  plain = total_of(flaws.map(flaw => Flaw { ..flaw, extra_points: 0 }), cap)
+  expect plain <= total_of(flaws, cap) <= plain + flaws.sum(flaw => Int(flaw.extra_points))
 }

@@ -43,7 +43,7 @@ fn expect_over_quota(client: web.Client, path: Url, body: Str) {
 
 fn fault(at_mm: Int, length_mm: Int) -> Text {
   place = json.object().put("at_mm", at_mm).put("length_mm", length_mm)
-  place.put("kind", "k".repeat(64)).put("note", "n".repeat(500)).finish()
+  place.put("kind", "k".repeat(64)).put("extra_points", 1_000).put("note", "n".repeat(500)).finish()
 }
 
 fn event(i: Int) -> Text {
