@@ -50,6 +50,18 @@ pub fn view(id: Str, fault: Fault, piece: Piece, scale: Scale) -> FaultView? {
   }
 }
 
+// Extra points are shown as they're stored, and change nothing else that's shown of the fault.
+pub proof fn place_ignores_extra_points(
+  id: Str,
+  fault: Fault,
+  piece: Piece,
+  scale: Scale,
+  extra_points: Points,
+) {
+  claim view(id, Fault { ..fault, extra_points }, piece, scale)
+    == view(id, fault, piece, scale).map(shown => FaultView { ..shown, extra_points })
+}
+
 // `winding` is how the roll was wound when the fault was measured, if it may have been rewound
 // since.
 data NewFault {
