@@ -34,6 +34,13 @@ This takes a cloth from the loom to its report:
 The report gives the roll 6 points and the first grade. It traces the bar to the stop at 10 m, and
 the oil spots, which shrank to 400 mm apart, to the take-up roller.
 
+The table goes only by kind and length, so an inspector can give a glaring fault extra points:
+
+    call $me POST /rolls/R1b/faults '{"kind":"oil","at_mm":20000,"extra_points":2}'
+    call $me GET /reports/rolls/R1b
+
+That spot is charged 3 points instead of 1, and the roll now has 9.
+
 Cloth also loses its ends in finishing, and doesn't shrink evenly. So a loom can tag the selvedge, and
 an inspector can say where each tag turned up:
 
@@ -73,7 +80,7 @@ inspector may. A field with a `?` may be left out.
 | | `DELETE /cloths/:id/finishing` | Undoes that, any cuts and any readings of tags, if the cloth has no faults |
 | | `POST /rolls/:id/cut` | `at_mm`, and new labels for the `head` (the outer part) and the `tail` |
 | | `PUT /rolls/:id/winding` | `winding` |
-| | `POST /rolls/:id/faults` | `kind`, `at_mm`, `length_mm?` (1), `note?`, and `winding?` if the roll may have been rewound since it was measured |
+| | `POST /rolls/:id/faults` | `kind`, `at_mm`, `length_mm?` (1), `extra_points?` (0), `note?`, and `winding?` if the roll may have been rewound since it was measured |
 | | `DELETE /rolls/:id/faults/:fault` | Withdraws their own. A manager can withdraw any |
 | | `PUT /rolls/:id/tags/:tag` | `at_mm` where it was found, and `winding?` as for a fault. Replaces any earlier reading |
 | | `DELETE /rolls/:id/tags/:tag` | Forgets the reading of a tag that's on that roll, whoever made it |
@@ -112,6 +119,11 @@ A fault is due the most points of any band that its length reaches, and a long o
 at a time. A roll is `first`, `second` or `reject`, by its points per 100 m. NOTES.md has the finer
 rules, and the limits.
 
+A fault's `extra_points`, from 0 to 1,000, are due once, where it begins as woven, on top of whatever the
+table gives it. If a cut runs through the fault, each roll is due them, and the loom only once. A fault
+always shows them as they were posted, and its `points` in a report are what it's charged in all, within the
+cap. To change them, withdraw the fault and post it again.
+
 A tag has an `id`, a `woven_mm`, and a `finished_mm` on the whole cloth's scale, which is null until it's
 found. A cloth's `kept_from_mm` and `kept_to_mm` say where its two ends were woven, and are null until it's
 finished. A place is mapped in proportion between the found tags or ends on either side of it, and every
@@ -131,6 +143,8 @@ marks of a 1,000 mm one. The report may then name the larger roller or none, so 
 ## Watch out for
 
 - **A roll that nobody has inspected shows as first grade.** A grade goes by the faults posted so far.
+- **Extra points stop at the cap.** With a cap of 4, an oil spot with 10 extra points is charged 4, and they
+  add nothing to a fault that's already due 4.
 - **Changing a loom's rollers changes the causes given for its old cloth.** Every report uses the
   rollers that the loom has today.
 - **The kept ends are estimates.** Nothing measures what was trimmed. The cloth beyond the outermost tags is
@@ -145,14 +159,18 @@ marks of a 1,000 mm one. The report may then name the larger roller or none, so 
 About the reports:
 
 - **The cap.** Wherever a meter of a roll starts, the faults that begin in it are charged whole
-  points that add up to no more than the mill's cap. A fault begins at the end that was woven first,
-  which on a backward roll is its far end and not its `at_mm`. A long one counts as beginning again at
-  each meter. No roll's points, and no loom's, come to more than the cap for each meter, where the
-  part of a meter that ends a roll or a cloth counts as one.
+  points that add up to no more than the mill's cap, extra points included. A fault begins at the end
+  that was woven first, which on a backward roll is its far end and not its `at_mm`. A long one counts as
+  beginning again at each meter. No roll's points, and no loom's, come to more than the cap for each
+  meter, where the part of a meter that ends a roll or a cloth counts as one.
 - **Nothing is let off, or overcharged.** A roll is scored on just the stored faults that lie on it,
   by the mill's own table. Each meter of each is charged once, by its own kind's bands, and in full
   unless the meter that ends there is at the cap. Which of the faults that share a cap is charged
   first is only tested. So is that a loom's total takes in all of its cloths from the period.
+- **Extra points** are due with the first meter of a fault's part on a roll, and with no other, so a fault
+  that has none is due just what the table gives. They have no say in working out a fault's place. That
+  they're stored and shown as they were sent, that a loom is due them only once, and that they change no
+  likely event or repeat, is only tested.
 - **Grades** follow the mill's own limits exactly, with no error from rounding. A roll's report has
   the same grade as its line in the list, and its faults' points add up to its own.
 - **Reversing a roll keeps its grade,** and neither that nor a cut changes a loom's total.
@@ -201,10 +219,11 @@ reading is only checked. That a roll lies within its cloth is only proved, of a 
 ## What's only tested
 
 - **That the routes accept good requests, and send the right answers.** src/agreement.tests sends drawn
-  cuts, rewindings, faults, events, tags, readings, rollers and standards through them. As it goes, it
-  compares the reports with a plain model, src/plain_mill.tests. Its looms have one roller each, so
+  cuts, rewindings, faults, extra points, events, tags, readings, rollers and standards through them. As it
+  goes, it compares the reports with a plain model, src/plain_mill.tests. Its looms have one roller each, so
   through the routes, several rollers, periods and paging have only examples. src/repeats.tests draws
   marks for several rollers, with some of them missed.
+- **That extra points never lower a roll's points,** though they can leave less of the cap for another fault.
 - **That the order in which tags were found makes no difference.** No order is stored, and the plain model
   has none.
 - **That a roll's report comes within 10 seconds.** test/largest.stet asks for it on cloths that have
