@@ -156,59 +156,66 @@ marks of a 1,000 mm one. The report may then name the larger roller or none, so 
 
 ## What's proved
 
-About the reports:
+The proofs are about the calculations and the stored rows, and they trust the store and sign-in. For every
+rule below, these are only tested:
 
-- **The cap.** Wherever a meter of a roll starts, the faults that begin in it are charged whole
-  points that add up to no more than the mill's cap, extra points included. A fault begins at the end
-  that was woven first, which on a backward roll is its far end and not its `at_mm`. A long one counts as
-  beginning again at each meter. No roll's points, and no loom's, come to more than the cap for each
-  meter, where the part of a meter that ends a roll or a cloth counts as one.
-- **Nothing is let off, or overcharged.** A roll is scored on just the stored faults that lie on it,
-  by the mill's own table. Each meter of each is charged once, by its own kind's bands, and in full
-  unless the meter that ends there is at the cap. Which of the faults that share a cap is charged
-  first is only tested. So is that a loom's total takes in all of its cloths from the period.
-- **Extra points** are due with the first meter of a fault's part on a roll, and with no other, so a fault
-  that has none is due just what the table gives. They have no say in working out a fault's place. That
-  they're stored and shown as they were sent, that a loom is due them only once, and that they change no
-  likely event or repeat, is only tested.
-- **Grades** follow the mill's own limits exactly, with no error from rounding. A roll's report has
-  the same grade as its line in the list, and its faults' points add up to its own.
-- **Reversing a roll keeps its grade,** and neither that nor a cut changes a loom's total.
-- **Tags change no points,** grade or loom's total, and no fault's place on a roll.
-- **Repeats are genuine.** A repeat's marks are of one kind. Each gap is one turn of the roller or two,
-  to within the mill's tolerance of one turn, and never two twice running. Leaving out each mark that
-  follows a missed turn, it has at least the mill's number, which is 3 or more. Its `spacing_mm` is
-  within that tolerance too. That the search is given the right faults and rollers, finds a repeat which
-  is there, and doesn't name a larger roller for a smaller one's marks, is only tested. So is the exact
-  spacing.
-- **A likely event** is within the mill's reach of the end of the fault that its `near` names, and
-  `distance_mm` is how far from it. That an event in reach is found, and is the right one, is only tested.
+- that a good request is accepted, and doesn't panic
+- that a fault, cut, winding or reading is stored as it was sent
+- that a reply shows what was worked out, such as each fault's own points, woven place and likely rollers
+
+About points and grades:
+
+- **The cap.** The faults that begin in any one meter of a roll are charged whole points that add up to no
+  more than the mill's cap, extra points included. A fault begins at the end that was woven first, which on
+  a backward roll is its far end and not its `at_mm`. A long one begins again at each meter. So a roll has at
+  most the cap for each meter of its length, rounded up.
+- **Nothing is let off, or overcharged.** A roll is scored on just the stored faults that lie on it. Each
+  meter of a fault is charged once, by the mill's bands for its kind, and only the cap can lower that charge.
+  Which of the faults that share a cap is charged first is only tested.
+- **Extra points** are due once on each roll that has any of the fault, with its first meter there, and they
+  don't change its place. That they change no likely event or repeat is only tested.
+- **A roll's grade** follows the mill's limits exactly, with no error from rounding, and the faults in its
+  report add up to its points. The `points_per_100m` that's shown is only tested.
+- **Reversing a roll keeps its grade.**
+- **Tags change no points,** no grade and no fault's place on a roll.
+- **A loom's total** isn't changed by a cut, a rewinding or a tag. That the total is right is only tested,
+  including which cloths it takes in, and that a cut fault's extra points count once. It keeps to the cap,
+  but that's proved only with up to a meter to spare for each cloth.
+
+About causes:
+
+- **A reported repeat is evenly spaced.** Its marks are faults of one kind. Each gap is one turn of the
+  roller or two, and never two twice running. Each gap, and the `spacing_mm`, is off by no more than the
+  mill's tolerance of one turn. It has at least `min_occurrences` marks, which is 3 or more, without
+  counting any that follows a missed turn.
+- **A likely event** is within `event_reach_mm` of the end of the fault that its `near` names, and
+  `distance_mm` is how far it is from there.
+
+Finding the causes is only tested: that a repeat or an event which is there gets reported, that it comes from
+the right cloth, and which roller or event is named. A roller that fits the marks may not be the one that made
+them.
 
 About places in the cloth:
 
-- **Faults stay put.** Cutting or reversing a roll leaves each of its millimeters at the same place in
-  the cloth, and converting to or from a roll's scale is exact. No route edits a stored fault, the
+- **Faults stay put.** Cutting or reversing a roll leaves each of its millimeters at the same place in the
+  finished cloth, and converting to or from a roll's scale is exact. No route edits a stored fault, the
   stretch of cloth that a stored roll stands for, or the lengths of a finished cloth that has faults.
 - **A cut** stores two parts that together are the whole roll. Every roll and every new fault lies
-  within a finished cloth, and a cloth that has faults keeps its rolls. That a cut or a fault is
-  stored at the place that was sent is only tested.
+  within a finished cloth, and a cloth that has faults keeps its rolls.
 - **Shrinkage** is undone in proportion between neighboring found tags and kept ends, rounding down, or
   over the whole cloth if no tag is found. A found tag maps exactly to where it was woven, and no two places
-  are merged, swapped or mapped outside the woven cloth. How far out the kept ends are estimated to be is
-  only tested. So is that the reports and lists show the places that this mapping gives.
-- **A reading** is stored only if it fits the cloth's ends and each of its other found tags, and none
-  outlasts the cloth's finishing. No cut or rewinding changes a tag, and no route edits its woven place.
-  That a reading is stored at the place that was sent is only tested.
+  are merged, swapped or mapped outside the woven cloth. The estimate of the kept ends is only tested.
+- **A tag's reading** is stored only if it fits the cloth's ends and its other found tags. Undoing a
+  finishing forgets the cloth's readings. No cut or rewinding changes a tag, and no route edits where it
+  was woven.
 
 About who may write, by any route:
 
 - **Only a manager** changes the standard or a loom's rollers, strikes out an event or a tag, or
   withdraws someone else's fault.
-- **Only a cloth's own loom** starts it, gives its woven length or posts its events and tags. Which loom
-  a key belongs to is checked on every call, and that check is only tested.
-
-Those proofs are about the calculations and the stored rows, and trust the store and sign-in. They say
-nothing about a request that's refused or that panics, so they don't show that a good one is accepted.
+- **Only the key of a cloth's own loom** starts it, gives its woven length or posts its events and tags.
+  Any manager can issue that key. Which loom a key belongs to is checked on every call, and that check is
+  only tested.
 
 ## What's checked as it runs
 
