@@ -65,3 +65,58 @@ Each of these was tried. None breaks a written rule, but each could hurt a user.
   with what's left. That's the store's way of starting.
 - 26 cloths of 5,000 faults, with up to 20 rollers, and one with 20,000 events and the longest notes. The
   slowest report took under 2 s.
+
+## 2027-01-09, of c5bbac9
+
+No new bug was found. This review looked where the one above didn't, and its cases have the same defaults.
+The code hasn't changed since, so that review's bug and its questions still stand.
+
+### For the owner to decide
+
+Each of these was tried. None breaks a written rule, but each could hurt a user.
+
+1. **A few strays get a sound larger roller named, with a damaged one's marks as its evidence.** With rollers
+   of 500 and 1,000 mm, post 200 marks at 0, 500 … 99,500, and strays at 10,020, 30,020, 50,020 and 70,020.
+   The 500 is named, but so is the 1,000, with 100 `occurrences`. Only the four strays count, and the report
+   doesn't show that. Misreading four of the marks by those 20 mm does the same. With a 2,000 mm roller too, 20
+   random strays got a sound roller named on 9 of 200 such cloths, and 40 on 74. With no damaged roller, as
+   many strays named one on 0 and 1 of 200.
+2. **Withdrawing a cut fault and posting it again can clear the other roll.** README.md gives that as the way
+   to change extra points. Post a `bar` of 6,000 mm at 30,000, and cut at 30,500. The head lists it as 500 mm
+   long. Withdraw that and post it as listed, and the tail goes from 24 points and `second` to 0 and `first`,
+   with no warning. To keep all of it, it has to be posted at its full length on the old label.
+3. **A cut can't say how the roll was wound when it was measured,** though a fault and a reading can. With a
+   `bar` of 6,000 mm at 5,000, a cut at 30,000 that's posted after a rewinding puts its 24 points on the tail,
+   and the head that really has the bar is `first`. No cut can be undone until all the cloth's faults are
+   withdrawn.
+4. **A roller's marks can be missed on a backward roll if their lengths vary.** `oil` at 1,000, 1,500 … 3,500,
+   by turns 10 and 40 mm long, is a repeat of 6 on a forward roll, and none on a backward one. Gaps are measured
+   between the ends that were woven first, and NOTES.md doesn't say so.
+5. **Nothing notices some slips.** An inspection sheet that's posted twice, without idempotency keys, doubles
+   the points of its spots and shows each repeat twice. A `finished_mm` of 9,500 for a cloth of 100,000 is
+   accepted, and maps a fault at 9,000 to 94,736.
+6. **An inspector can raise a grade unseen.** Withdrawing their own 20 m `bar` took a roll from `reject` to
+   `first`. No route shows that, or who posted a fault. The log says who withdrew one from that roll, but not
+   what it was.
+7. **Two managers who edit the standard at once lose one edit.** If both read it, and one saves a cap of 8 and
+   the other a new reach, both get 200 and the cap is 4 again.
+8. **`GET /healthz` answers 200 while writes fail,** as when the data can't grow or its folder was replaced.
+
+### Tried, with nothing wrong
+
+- Data from the builds of 218d0e2, ac2f413 and 4fa3a61, after a clean stop and after a kill. Places, points,
+  grades, totals, sessions, loom keys and retries all carried over. Those builds refuse to start once extra
+  points are stored.
+- A mill of 50 looms, 150,000 cloths and 3 million faults, in about 320 MB. The looms' totals were exact and
+  took 1.2 s, and 48 such requests at once all got them. It restarted in 3 s after a kill.
+- 2,000 drawn cloths with two to four rollers, against a search of every run, for which rollers are named and
+  which faults a smaller one accounts for. 24 crowded cloths of 5,000 faults and 20 rollers, under five
+  settings for repeats, whose slowest report took 0.6 s.
+- 3,000 faults and 3,000 stops at just 40 places, for who is charged or named first. Undoing a finishing with
+  1,999 roll labels and 1,000 found tags.
+- Misspelled, doubled and null fields in a fault or the standard, and doubled filters. A removed person's
+  session, and a newcomer with their name. One idempotency key from two callers, and across a new password.
+- A limit on file size, and too little memory. Writes got 507, and all that had been acknowledged was there
+  after a kill. A copy of the data that was taken under load opened.
+- The data's folder removed, moved or replaced while in use. Writes then got 503, but on some tries one more
+  was acknowledged first, and was only in the folder that had been moved away. That's the store's doing.
