@@ -1,10 +1,7 @@
 # Notes
 
 ## Open questions about the spec
-- **Should extra points be able to pass the cap?** Their ticket charges up to 1,000 on top of the table's,
-  and doesn't mention the cap. SPEC.md says that points never exceed the cap for any one meter, so the cap
-  holds. Under the first standard, an oil spot with 10 extra points is charged 4, and extra points add
-  nothing to a fault that's already due 4. So one glaring fault can't reject a long roll by itself.
+None.
 
 ## Rules that must always hold
 1. Penalty points are whole numbers, and no meter is charged more than the mill's cap, extra points
