@@ -1,7 +1,7 @@
 import tasks
 import server/scenarios { kill, start }
 import ./scenes {
-  cut_at, fault_at, finished_cloth, glaring_fault_at, hired, open_mill, with_server,
+  cut_at, fault_at, finished_cloth, glaring_fault_at, hired, Mill, open_mill, with_server,
 }
 
 with scenarios
@@ -121,6 +121,57 @@ test "a fault is withdrawn by its inspector or a manager, and only then can fini
     expect mill.inspector.delete("/cloths/C1/finishing").text_at("error") == "has_faults"
     expect mill.manager.delete("/rolls/A/faults/{ids[1]}").status() == 204
     expect mill.inspector.delete("/cloths/C1/finishing").status() == 204
+  })
+}
+
+// Posts a 6 m bar at 30 m, and returns its id.
+fn post_bar(mill: Mill, roll: Str) -> Text {
+  mill.inspector.post("/rolls/{roll}/faults", fault_at("bar", 30_000, 6_000)).text_at("id")
+}
+
+fn points_of(mill: Mill, rolls: [Str]) -> List<Int> {
+  rolls.map(roll => mill.manager.get("/reports/rolls/{roll}").int_at("points"))
+}
+
+fn is_sent_to(label: Str, refusal: scenarios.Reply) -> Bool {
+  refusal.status() == 409
+    and refusal.text_at("error") == "fault_is_cut"
+    and refusal.text_at("message").words().has(label)
+}
+
+test "a fault that a cut runs through is corrected on the old label, and not on either part" {
+  with_server(() => {
+    mill = open_mill()
+    finished_cloth(mill, "C1", "R", finished_mm: 100_000)
+    bar = post_bar(mill, "R")
+    _ = mill.inspector.post("/rolls/R/cut", cut_at(30_500, "H", "T"))
+    other = hired(mill.manager, "una", "inspector")
+    for part in ["H", "T"] {
+      expect is_sent_to("R", mill.inspector.delete("/rolls/{part}/faults/{bar}"))
+      expect is_sent_to("R", mill.manager.delete("/rolls/{part}/faults/{bar}"))
+      expect other.delete("/rolls/{part}/faults/{bar}").status() == 403
+    }
+
+    expect points_of(mill, ["H", "T"]) == [4, 24]
+    expect mill.manager.get("/reports/rolls/T").text_at("grade") == "second"
+
+    expect mill.inspector.delete("/rolls/R/faults/{bar}").status() == 204
+    expect points_of(mill, ["H", "T"]) == [0, 0]
+    _ = post_bar(mill, "R")
+    expect points_of(mill, ["H", "T"]) == [4, 24]
+  })
+}
+
+test "the refusal of a cut fault names the newest label that has all of it" {
+  with_server(() => {
+    mill = open_mill()
+    finished_cloth(mill, "C1", "S", finished_mm: 100_000)
+    bar = post_bar(mill, "S")
+    _ = mill.inspector.post("/rolls/S/cut", cut_at(50_000, "S1", "S2"))
+    _ = mill.inspector.post("/rolls/S1/cut", cut_at(30_500, "S3", "S4"))
+    expect is_sent_to("S1", mill.inspector.delete("/rolls/S4/faults/{bar}"))
+    expect mill.inspector.delete("/rolls/S2/faults/{bar}").status() == 404
+    expect mill.inspector.delete("/rolls/S1/faults/{bar}").status() == 204
   })
 }
 
