@@ -128,14 +128,32 @@ fn Day.find_marks(edit self, cloth: Int, index: Int) {
   }
 }
 
+// The points of each roll that shares no cloth with this one.
+fn Day.points_apart_from(self, cloth: Cloth, roll: Roll) -> List<Int> {
+  numbers = Set.of(roll.tape)
+  cloth.rolls
+    .filter(other => not other.tape.any(number => numbers.has(number)))
+    .map(other => @mill.manager.get("/reports/rolls/{other.id}").int_at("points"))
+}
+
 fn Day.withdraw_fault(edit self, cloth: Int, index: Int) {
   if @cloths[cloth].faults.is_empty() { return }
   which = @rng.below(@cloths[cloth].faults.size)
   (roll, fault) = (@cloths[cloth].rolls[index], @cloths[cloth].faults[which])
-  is_on_roll = roll.tape.any(number => fault.first <= number <= fault.last)
-  status = @mill.inspector.delete("/rolls/{roll.id}/faults/{fault.id}").status()
-  expect status == if is_on_roll { 204 } else { 404 }
-  if is_on_roll { _ = @cloths[cloth].faults.remove(which) }
+  points = @points_apart_from(@cloths[cloth], roll)
+  reply = @mill.inspector.delete("/rolls/{roll.id}/faults/{fault.id}")
+  expect @points_apart_from(@cloths[cloth], roll) == points
+
+  if roll.has_all_of(fault) {
+    expect reply.status() == 204
+    _ = @cloths[cloth].faults.remove(which)
+  } else if roll.tape.any(number => fault.first <= number <= fault.last) {
+    newest = @cloths[cloth].rolls.last_where(it => it.has_all_of(fault))
+    expect reply.status() == 409 and reply.text_at("error") == "fault_is_cut"
+    expect reply.text_at("message").words().has(newest?.id else panic("the first roll has it"))
+  } else {
+    expect reply.status() == 404
+  }
 }
 
 fn Day.post_event(edit self, cloth: Int) {
@@ -278,11 +296,11 @@ fn Day.set_standard(edit self) {
 fn Day.take_step(edit self) {
   cloth = @rng.below(@cloths.size)
   index = @rng.below(@cloths[cloth].rolls.size)
-  match @rng.below(26) {
+  match @rng.below(29) {
     0..=2 => @cut(cloth, index)
     3..=5 => @rewind(cloth, index)
     6..=7 => @set_standard()
-    8 => @withdraw_fault(cloth, index)
+    8 | 26..=28 => @withdraw_fault(cloth, index)
     9 => {
       if @rng.chance(0.5) { kill() } else { power_loss() }
       start([])

@@ -2,12 +2,13 @@
 import error
 import json { Json }
 import server/http { Created, Reply, Request, Response, SignedIn }
+import server/saved_state { Tx }
 import server/verbs { Verbs }
 import ./geometry { Piece, Span, Winding }
 import ./paging { CheckedQuery, Page, Paging }
 import ./scale { Scale }
 import ./scoring { Points }
-import ./state { database, Fault, Role, State }
+import ./state { database, Fault, Role, Roll, State }
 import ./units { FaultKind, Label, Length, meter, Note, Position }
 
 pub fn add_routes(edit router: http.Router<Text>) {
@@ -129,14 +130,25 @@ fn list_faults(_: SignedIn<Text>, request: Request, id: Label, paging: Paging) -
 
 fn withdraw_fault(person: SignedIn<Text>, request: Request, id: Label, fault: Str) -> Response {
   database.write(request, person, (state, tx) => {
-    roll = error.found(state.rolls.get(id))
-    found = error.found(state.faults.get((roll.cloth, fault)))
-    if roll.piece.on_roll(found.span) is none { fail error.not_found() }
-    if found.inspector != tx.user_id and tx.role < Role.manager.rank {
-      fail error.forbidden("only a manager can withdraw someone else's fault")
-    }
-
-    state.faults.remove((roll.cloth, fault))
-    http.empty(204)
+    withdraw(edit state, tx, error.found(state.rolls.get(id)), fault)
   })
+}
+
+fn withdraw(edit state: State, tx: Tx, roll: Roll, id: Str) -> Response {
+  // No cloth that's off this roll loses a fault, or any part of one.
+  claim every cloth: Text, other: Text, mm: Int {
+    is_on_roll = cloth == roll.cloth and roll.piece.span.covers(mm)
+    if (old state).faults.row((cloth, other)) is some(was) and was.span.covers(mm) {
+      is_on_roll or state.faults.row((cloth, other)) == was
+    }
+  }
+
+  fault = error.found(state.faults.get((roll.cloth, id)))
+  if roll.piece.on_roll(fault.span) is none { fail error.not_found() }
+  if fault.inspector != tx.user_id and tx.role < Role.manager.rank {
+    fail error.forbidden("only a manager can withdraw someone else's fault")
+  }
+
+  state.faults.remove((roll.cloth, id))
+  http.empty(204)
 }

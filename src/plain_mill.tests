@@ -23,6 +23,10 @@ pub data Fault { id: Text, kind: Text, first: Int, last: Int, extra_points: Int 
 
 pub data Roll { id: Text, tape: List<Int>, is_turned: Bool, is_cut: Bool = false }
 
+pub fn Roll.has_all_of(self, fault: Fault) -> Bool {
+  @tape.has(fault.first) and @tape.has(fault.last)
+}
+
 pub data Event { id: Text, kind: Text, at_mm: Int }
 
 pub data Tag is Json { id: Text, woven_mm: Int, finished_mm: Int? = none }
