@@ -24,6 +24,7 @@ None.
 13. Cutting or rewinding moves no tag, and the order in which tags were found makes no difference.
 14. Extra points change no fault's place, likely events or repeats.
 15. Cloth whose faults have no extra points is scored by the mill's table alone.
+16. Withdrawing a fault through a roll never changes the points of a separate roll.
 
 ## Other rules
 - A cloth can't be finished before its loom has posted its length, or be longer than it was woven.

@@ -81,7 +81,7 @@ inspector may. A field with a `?` may be left out.
 | | `POST /rolls/:id/cut` | `at_mm`, and new labels for the `head` (the outer part) and the `tail` |
 | | `PUT /rolls/:id/winding` | `winding` |
 | | `POST /rolls/:id/faults` | `kind`, `at_mm`, `length_mm?` (1), `extra_points?` (0), `note?`, and `winding?` if the roll may have been rewound since it was measured |
-| | `DELETE /rolls/:id/faults/:fault` | Withdraws their own. A manager can withdraw any |
+| | `DELETE /rolls/:id/faults/:fault` | Withdraws their own, if all of it is on that roll. A manager can withdraw anyone's |
 | | `PUT /rolls/:id/tags/:tag` | `at_mm` where it was found, and `winding?` as for a fault. Replaces any earlier reading |
 | | `DELETE /rolls/:id/tags/:tag` | Forgets the reading of a tag that's on that roll, whoever made it |
 | | `GET /looms`, `/standard`, `/cloths`, `/cloths/:id`, `/cloths/:id/events`, `/cloths/:id/tags`, `/cloths/:id/rolls`, `/rolls/:id`, `/rolls/:id/faults` | |
@@ -123,6 +123,11 @@ A fault's `extra_points`, from 0 to 1,000, are due once, where it begins as wove
 table gives it. If a cut runs through the fault, each roll is due them, and the loom only once. A fault
 always shows them as they were posted, and its `points` in a report are what it's charged in all, within the
 cap. To change them, withdraw the fault and post it again.
+
+If a cut runs through a fault, each roll lists only its own part, and withdrawing it through such a roll gets
+409 `fault_is_cut` and changes nothing. The message names the newest label that has all of the fault. Withdraw
+it there, and post it again there, as that label lists it. A roll with none of the fault gets 404, and an
+inspector who didn't post it gets 403, before any 409.
 
 A tag has an `id`, a `woven_mm`, and a `finished_mm` on the whole cloth's scale, which is null until it's
 found. A cloth's `kept_from_mm` and `kept_to_mm` say where its two ends were woven, and are null until it's
@@ -177,6 +182,8 @@ About points and grades:
 - **A roll's grade** follows the mill's limits exactly, with no error from rounding, and the faults in its
   report add up to its points. The `points_per_100m` that's shown is only tested.
 - **Reversing a roll keeps its grade.**
+- **Withdrawing a fault through a roll** takes no fault, or part of one, from any cloth that's off that roll.
+  That a separate roll's points then stay the same is only tested, and so is the label that a refusal names.
 - **Tags change no points,** no grade and no fault's place on a roll.
 - **A loom's total** isn't changed by a cut, a rewinding or a tag. That the total is right is only tested,
   including which cloths it takes in, and that a cut fault's extra points count once. It keeps to the cap,

@@ -149,6 +149,27 @@ fn withdraw(edit state: State, tx: Tx, roll: Roll, id: Str) -> Response {
     fail error.forbidden("only a manager can withdraw someone else's fault")
   }
 
+  if not roll.piece.span.contains(fault.span) {
+    return fault_is_cut(newest_label_with(state, roll.cloth, fault.span))
+  }
+
   state.faults.remove((roll.cloth, id))
   http.empty(204)
+}
+
+// Of the rolls that have all of a span, each was cut from a longer one, so the shortest is newest.
+fn newest_label_with(state: State, cloth: Str, span: Span) -> Text {
+  lengths = state.rolls.all_with_key(it => it.cloth, cloth).filter_map(row => {
+    piece = row.value().piece
+    if piece.span.contains(span) { (piece.length(), copy row.key()) } else { none }
+  })
+
+  (_, label) = lengths.min() else panic("a cloth's first roll has all of it")
+  label
+}
+
+// This isn't an `error.Error`, since the message of one can't have a label in it.
+fn fault_is_cut(label: Str) -> Response {
+  message = "a cut runs through that fault, so withdraw it through {label} and post it again there"
+  http.json(409, json.object().put("error", "fault_is_cut").put("message", message).finish())
 }

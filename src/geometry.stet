@@ -15,6 +15,8 @@ pub fn Span.length(self) -> Length { @end - @start }
 
 pub spec fn Span.covers(self, mm: Int) -> Bool { @start <= mm < @end }
 
+pub fn Span.contains(self, other: Span) -> Bool { @start <= other.start and other.end <= @end }
+
 // The two lengths of a whole cloth, or of the part between two of its tags.
 pub data Shrinkage { woven_mm: Length, finished_mm: Length } where finished_mm <= woven_mm
 
