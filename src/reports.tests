@@ -434,12 +434,17 @@ test "a report names each of the loom's rollers that fits" {
   })
 }
 
-// Posts oil spots on a cloth that hasn't shrunk, from a loom with rollers of 500 and 1,000 mm.
-// Returns each repeat's circumference, occurrences, spacing and two ends, and the rollers that each
-// spot names.
-fn traced_spots(places: [Int]) -> (List<List<Int>>, List<Text>) {
+const half_and_whole: List<(Text, Int)> = [("half", 500), ("whole", 1_000)]
+
+// Posts oil spots on a cloth that hasn't shrunk, from a loom with rollers of these sizes. Returns
+// each repeat's circumference, occurrences, spacing and two ends, and the rollers that each spot
+// names.
+fn traced_spots(
+  places: [Int],
+  sizes: [(Text, Int)] = half_and_whole,
+) -> (List<List<Int>>, List<Text>) {
   mill = open_mill()
-  rollers = [("half", 500), ("whole", 1_000)].map(((name, size)) => {
+  rollers = sizes.map(((name, size)) => {
     json.object().put("name", name).put("circumference_mm", size).finish()
   })
 
@@ -494,6 +499,31 @@ test "a repeat doesn't pass over a turn twice running" {
     (repeats, named) = traced_spots([0, 500, 1_000, 1_500, 2_500, 3_500])
     expect repeats == [[500, 5, 500, 0, 2_500]]
     expect named == ["half", "half", "half", "half", "half", ""]
+  })
+}
+
+test "a few strays among a damaged roller's marks don't get a sound roller blamed" {
+  marks = List.filled_by(200, i => i * 500)
+  strays: List<Int> = [10_020, 30_020, 50_020, 70_020]
+  with_server(() => {
+    (repeats, named) = traced_spots(marks + strays)
+    expect repeats == [[500, 200, 500, 0, 99_500]]
+    for i, at in (marks + strays).sorted() {
+      expect named[i] == if strays.has(at) { "" } else { "half" }
+    }
+  })
+
+  with_server(() => {
+    misread = marks.map(at => if strays.has(at + 20) { at + 20 } else { at })
+    expect traced_spots(misread).0 == [[500, 196, 500, 0, 99_500]]
+  })
+}
+
+test "two damaged rollers are both named, though every other mark of the larger is shared" {
+  with_server(() => {
+    places = List.filled_by(21, i => i * 400) + [1_000, 3_000, 5_000, 7_000]
+    expect traced_spots(places, [("small", 400), ("large", 1_000)]).0
+      == [[400, 21, 400, 0, 8_000], [1_000, 9, 1_000, 0, 8_000]]
   })
 }
 
