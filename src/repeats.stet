@@ -151,6 +151,12 @@ fn Standing.worth(self, turns: Int) -> Int {
   if self is :free and turns == 1 { 1 } else { 0 }
 }
 
+spec fn has_echoes_apart(run: [Size], standings: [Standing]) -> Bool {
+  every k in 1..run.size {
+    not (standings.get(run[k - 1]) is some(:echo) and standings.get(run[k]) is some(:echo))
+  }
+}
+
 // Returns the indexes of runs that have enough sightings that count, the best one first. No
 // sighting is in two, and those that are left over don't make another.
 fn runs(
@@ -165,6 +171,8 @@ fn runs(
     (every index in run { index < in_order.size })
       and is_repeat(run.map(i => in_order[i]), circumference, rule)
   }
+
+  claim every run in result { has_echoes_apart(run, old standings) }
 
   percent = rule.tolerance_percent
   ends = List

@@ -116,7 +116,7 @@ test "the longest run is always reported, if it's long enough" (slots: List<Slot
 }
 
 // What matters about a run to the faults that might follow it.
-data Ending { at: Int, counted: Int, is_after_miss: Bool, has_target: Bool }
+data Ending { at: Int, counted: Int, is_after_miss: Bool, is_echo: Bool, has_target: Bool }
 
 // Tries every run through `target`, to see whether one has enough faults that count.
 fn is_on_a_run(
@@ -127,18 +127,27 @@ fn is_on_a_run(
 ) -> Bool {
   var endings = Set<Ending>()
   for next in sightings.filter(it => it.kind == target.kind).sorted_by(it => it.at) {
-    counted = if echoes.has(next) { 0 } else { 1 }
-    alone = Ending { at: next.at, counted, is_after_miss: false, has_target: next == target }
+    is_echo = echoes.has(next)
+    counted = if is_echo { 0 } else { 1 }
+    alone = Ending {
+      at: next.at,
+      counted,
+      is_after_miss: false,
+      is_echo,
+      has_target: next == target,
+    }
+
     longer = endings.filter_map(it => {
       turns = try [1, 2].first_where(turns => {
         (next.at - it.at - turns * size).abs() * 100 <= size * usual.tolerance_percent
       })
 
-      if turns == 2 and it.is_after_miss { return none }
+      if (turns == 2 and it.is_after_miss) or (is_echo and it.is_echo) { return none }
       Ending {
         at: next.at,
         counted: it.counted + if turns == 1 { counted } else { 0 },
         is_after_miss: turns == 2,
+        is_echo,
         has_target: it.has_target or alone.has_target,
       }
     })
@@ -149,8 +158,8 @@ fn is_on_a_run(
   endings.any(it => it.has_target and it.counted >= usual.min_occurrences)
 }
 
-fn on_a_run(sightings: [Sighting], size: Int) -> List<Sighting> {
-  sightings.filter(it => is_on_a_run(it, sightings, size))
+fn on_a_run(sightings: [Sighting], size: Int, echoes: [Sighting] = []) -> List<Sighting> {
+  sightings.filter(it => is_on_a_run(it, sightings, size, echoes))
 }
 
 // A few marks on rollers of these sizes. They lie close together, and each is measured a little
@@ -218,6 +227,49 @@ test "a roller accounts for just the faults on its runs, whichever a smaller one
   links = link_up(in_order, standings, 500, usual.tolerance_percent)
   expect on_any_run(links, in_order, standings, 500, usual).map(i => in_order[i])
     == in_order.filter(it => is_on_a_run(it, in_order, 500, echoes))
+}
+
+// The faults that a smaller roller accounts for, to one of this size.
+fn echoes_for(size: Int, sightings: [Sighting], sizes: [Length]) -> List<Sighting> {
+  sizes
+    .filter(smaller => smaller * 3 < size * 2)
+    .flat_map(smaller => on_a_run(sightings, smaller, echoes_for(smaller, sightings, sizes)))
+}
+
+test "no repeat has two neighbors that a smaller roller accounts for, and no other is missed" (
+  seed: u64,
+) {
+  sizes: List<Length> = [500, 1_000, 2_000]
+  sightings = drawn_marks(seed, sizes)
+  rollers = sizes.map(size => Roller { name: "r{size}", circumference_mm: size })
+  repeats = find(sightings, rollers, usual)
+  for size in sizes {
+    echoes = echoes_for(size, sightings, sizes)
+    for repeat in repeats.filter(it => it.roller.circumference_mm == size) {
+      for i in 1..repeat.sightings.size {
+        expect not (echoes.has(repeat.sightings[i - 1]) and echoes.has(repeat.sightings[i]))
+      }
+    }
+
+    in_repeats = blamed_on("r{size}", repeats)
+    expect on_a_run(sightings.filter(it => not in_repeats.has(it)), size, echoes).is_empty()
+  }
+}
+
+test "strays and misread marks that are over three of its turns apart never blame a sound roller" (
+  seed: u64,
+) {
+  var rng = random.new(seed), places = List<Position>(), next_slip = rng.between(2, 20)
+  for turn in 0..200 {
+    at = 100 + turn * 500 + rng.between(-3, 3)
+    if turn != next_slip or rng.chance(0.5) { places.push(at) }
+    if turn == next_slip {
+      places.push(at + rng.between(-30, 30))
+      next_slip += rng.between(7, 30)
+    }
+  }
+
+  expect found(seen("oil", places), [500, 1_000]).map(it => it.0) == [500]
 }
 
 // The places of one mark on a 500 mm roller. They're in stretches of two turns or more, with a
