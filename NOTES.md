@@ -25,6 +25,7 @@ None.
 14. Extra points change no fault's place, likely events or repeats.
 15. Cloth whose faults have no extra points is scored by the mill's table alone.
 16. Withdrawing a fault through a roll never changes the points of a separate roll.
+17. No repeat has, as neighbors, two faults that a smaller roller accounts for.
 
 ## Other rules
 - A cloth can't be finished before its loom has posted its length, or be longer than it was woven.
@@ -87,8 +88,8 @@ None.
   is taken first, and then others until the faults that are left make none. The longest is the one with
   the most marks that count, and then with the most marks.
 - Rollers of nearly the same size are all named. Faults that a roller under two thirds the size
-  accounts for don't count toward a larger one's repeat. It accounts for each fault that could be in a
-  repeat of its own, even one that the reported repeats leave out.
+  accounts for can be in a larger one's repeat one at a time, and don't count toward it. It accounts for
+  each fault that could be in a repeat of its own, even one that the reported repeats leave out.
 - Nobody gives a role above their own, or removes someone whose role isn't below it. A removed
   person's faults stay, and the loom keys that they issued still work.
 - Looms and cloths are never deleted.

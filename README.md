@@ -145,6 +145,11 @@ running. The mark after a missed turn doesn't count toward `min_occurrences`. Wh
 the cloth can't settle which roller it was, since every other mark of a 500 mm roller looks just like the
 marks of a 1,000 mm one. The report may then name the larger roller or none, so check the smaller one too.
 
+A fault that a smaller roller accounts for can be in a larger one's repeat, but doesn't count, and two such
+faults are never neighbors in it. Strays or misread marks that lie close enough together can still pass for a
+repeat, with a damaged smaller roller's marks between them. That takes `min_occurrences` of them or more, each
+no more than about three turns of the larger roller from the next. So if both are named, check the smaller first.
+
 ## Watch out for
 
 - **A roll that nobody has inspected shows as first grade.** A grade goes by the faults posted so far.
@@ -195,6 +200,8 @@ About causes:
   roller or two, and never two twice running. Each gap, and the `spacing_mm`, is off by no more than the
   mill's tolerance of one turn. It has at least `min_occurrences` marks, which is 3 or more, without
   counting any that follows a missed turn.
+- **The search for a roller's repeats never makes neighbors** of two faults that were found to be a smaller
+  roller's. Finding which faults those are is only tested.
 - **A likely event** is within `event_reach_mm` of the end of the fault that its `near` names, and
   `distance_mm` is how far it is from there.
 
@@ -236,7 +243,7 @@ reading is only checked. That a roll lies within its cloth is only proved, of a 
   cuts, rewindings, faults, extra points, events, tags, readings, rollers and standards through them. As it
   goes, it compares the reports with a plain model, src/plain_mill.tests. Its looms have one roller each, so
   through the routes, several rollers, periods and paging have only examples. src/repeats.tests draws
-  marks for several rollers, with some of them missed.
+  marks for several rollers, with some of them missed or misread, and with strays.
 - **That extra points never lower a roll's points,** though they can leave less of the cap for another fault.
 - **That the order in which tags were found makes no difference.** No order is stored, and the plain model
   has none.

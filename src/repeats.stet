@@ -145,6 +145,12 @@ spec fn is_run(run: [Size], in_order: [Sighting], circumference: Int, percent: I
 // run but doesn't count toward it. One that's `taken` is already in a run.
 type Standing = free | echo | taken
 
+// If echoes could be neighbors, a smaller roller's marks would join up strays that are any distance
+// apart.
+fn Standing.may_follow(self, before: Standing) -> Bool {
+  before is not :taken and not (self is :echo and before is :echo)
+}
+
 // What a sighting adds to a run's count, if it's this many turns after the one before. The first
 // of a run counts as being one turn after.
 fn Standing.worth(self, turns: Int) -> Int {
@@ -155,6 +161,14 @@ spec fn has_echoes_apart(run: [Size], standings: [Standing]) -> Bool {
   every k in 1..run.size {
     not (standings.get(run[k - 1]) is some(:echo) and standings.get(run[k]) is some(:echo))
   }
+}
+
+spec fn is_untaken(run: [Size], standings: [Standing]) -> Bool {
+  every i in run { i < standings.size and standings[i] is not :taken }
+}
+
+spec fn is_same_or_taken(now: [Standing], before: [Standing]) -> Bool {
+  now.size == before.size and every i in 0..now.size { now[i] == before[i] or now[i] is :taken }
 }
 
 // Returns the indexes of runs that have enough sightings that count, the best one first. No
@@ -184,7 +198,13 @@ fn runs(
   // redo for each run, so only those on a dead end are, until that has cost as much as redoing all.
   var found = List<List<Size>>(), wasted_steps = 0
   for end in ends {
+    invariant is_same_or_taken(standings, old standings)
+    invariant every run in found { has_echoes_apart(run, old standings) }
+
     while standings[end] is not :taken and links[end].best.counted >= rule.min_occurrences {
+      invariant is_same_or_taken(standings, old standings)
+      invariant every run in found { has_echoes_apart(run, old standings) }
+
       run = run_up_to(end, links, in_order, standings, circumference, percent)
       if counted(run, in_order, standings, circumference) >= rule.min_occurrences {
         for i in run { standings[i] = :taken }
@@ -250,11 +270,13 @@ fn on_any_run(
     onward = standings[i].worth(1) + max(by_one[i], by_two[i])
     (from, to) = turns_before(i, 1, in_order, circumference, percent)
     for j in from..to {
+      if not standings[i].may_follow(standings[j]) { continue }
       if onward > by_one[j] and in_order[j].kind == sighting.kind { by_one[j] = onward }
     }
 
     (far_from, far_to) = turns_before(i, 2, in_order, circumference, percent)
     for j in far_from..far_to {
+      if not standings[i].may_follow(standings[j]) { continue }
       if by_one[i] > by_two[j] and in_order[j].kind == sighting.kind { by_two[j] = by_one[i] }
     }
   }
@@ -274,9 +296,10 @@ fn run_up_to(
   circumference: Length,
   percent: Tolerance,
 ) -> List<Size> {
-  require end < in_order.size
+  require end < in_order.size, standings[end] is not :taken
   proved require is_in_order(in_order)
   claim is_run(result, in_order, circumference, percent)
+  claim has_echoes_apart(result, standings) and is_untaken(result, standings)
 
   var run = List<Size>(), next: Size? = end, is_before_miss = false
   while next is some(i) {
@@ -289,6 +312,11 @@ fn run_up_to(
     )
     invariant if next is some(j) and run.last() is some(later) and not is_before_miss {
       is_turns_later(1, in_order[j], in_order[later], circumference, percent)
+    }
+
+    invariant {
+      so_far = (if next is some(j) { run + [j] } else { run }).reversed()
+      has_echoes_apart(so_far, standings) and is_untaken(so_far, standings)
     }
 
     run.push(i)
@@ -323,6 +351,12 @@ spec fn Link.leads_to(
     j < i < in_order.size
       and 1 <= @turns <= 2
       and is_turns_later(@turns, in_order[j], in_order[i], circumference, percent)
+  }
+}
+
+spec fn Link.may_lead_to(self, i: Size, standings: [Standing]) -> Bool {
+  if @previous is some(j) {
+    i < standings.size and j < standings.size and standings[i].may_follow(standings[j])
   }
 }
 
@@ -368,13 +402,15 @@ fn links_to(
       and result.without_miss.leads_to(i, in_order, circumference, percent)
   }
 
+  claim result.best.may_lead_to(i, standings) and result.without_miss.may_lead_to(i, standings)
+
   sighting = in_order[i]
   var best = Link { counted: standings[i].worth(1), size: 1 }, without_miss = best
   for turns in 1..=2 {
     if turns == 2 { without_miss = best }
     (from, to) = turns_before(i, turns, in_order, circumference, percent)
     for j in from..to {
-      if standings[j] is :taken { continue }
+      if not standings[i].may_follow(standings[j]) { continue }
       before = if turns == 1 { links[j].best } else { links[j].without_miss }
       link = Link {
         previous: j,

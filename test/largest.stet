@@ -159,8 +159,8 @@ fn check_dead_ends(admin: web.Client, loom: web.Client) {
     + List.filled(1_300, 296_000)
   if repeats_among(admin, loom, "stairs", stairs) != 20 * 800 { panic("a repeat was missed") }
 
-  // A larger roller's few marks lead into two long chains of a smaller one's, and only one of those
-  // can have them.
+  // A larger roller's few marks lead into a long chain of a smaller one's, which its repeat may
+  // share only one of.
   set_rollers(admin, [500] + List.filled(19, 1_000))
   chains = [0, 1_025, 2_050, 3_075, 5_125, 6_150, 7_175, 8_200]
     + List.filled_by(4_992, i => 4_100 + i * 500)
