@@ -1,4 +1,5 @@
-import server/scenarios { anonymous }
+import tasks
+import server/scenarios { anonymous, kill, move_clock, start, TestClient }
 import ./scenes { hired, logged_in, new_person, with_server }
 
 with scenarios
@@ -27,6 +28,75 @@ test "someone who is removed loses access, and only a higher role removes them" 
     expect admin.delete("/people/{people.text_at("items.0.id")}").status() == 403
     expect admin.delete("/people/{people.text_at("items.1.id")}").status() == 204
     expect manager.get("/people").status() == 401
+  })
+}
+
+// The path by which the person with this name is removed.
+fn path_of(name: Str, staff: TestClient) -> Text {
+  listed = json.decode<List<PersonView>>(staff.get("/people").json_at("items"))
+  "/people/{listed.first_where(it => it.name == name)?.id else panic("nobody has that name")}"
+}
+
+fn login_status(name: Str) -> Int {
+  anonymous().post("/login", "name={name}&password={name}+password", :form).status()
+}
+
+test "an admin removes another, who then can't get in, even after a restart" {
+  with_server(() => {
+    admin = logged_in("admin")
+    ada = hired(admin, "ada", "admin")
+    manager = hired(admin, "mia", "manager")
+    for (name, own) in [("admin", admin), ("ada", ada)] {
+      expect manager.delete(path_of(name, admin)).status() == 403
+      expect own.delete(path_of(name, admin)).status() == 403
+    }
+
+    // The first admin isn't added back, though the server is started with their name again.
+    (stays, leaves, name) = if each(false, true) {
+      (ada, admin, "admin")
+    } else {
+      (admin, ada, "ada")
+    }
+
+    expect stays.delete(path_of(name, stays)).status() == 204
+    expect leaves.get("/people").status() == 401 and login_status(name) == 401
+
+    kill()
+    start([])
+    expect leaves.get("/people").status() == 401 and login_status(name) == 401
+    expect stays.get("/people").int_at("items.size") == 2
+  })
+}
+
+test "eleven minutes after logging in, an admin has to log in again to remove another" {
+  with_server(() => {
+    admin = logged_in("admin")
+    _ = hired(admin, "ada", "admin")
+    _ = hired(admin, "mia", "manager")
+    move_clock(11m)
+    refusal = admin.delete(path_of("ada", admin))
+    expect refusal.status() == 403 and refusal.text_at("error") == "log_in_again"
+    expect admin.delete(path_of("mia", admin)).status() == 204
+
+    // The new session is recent, but the old one still isn't.
+    again = logged_in("admin")
+    expect admin.delete(path_of("ada", admin)).status() == 403
+    expect again.delete(path_of("ada", admin)).status() == 204
+  })
+}
+
+test "if the only two admins remove each other at once, one of them remains" {
+  with_server(() => {
+    admin = logged_in("admin")
+    admins = [admin, hired(admin, "ada", "admin")]
+    others = [path_of("ada", admin), path_of("admin", admin)]
+    statuses =
+      simulate(only: [], () => tasks.map_index(2, i => admins[i].delete(others[i]).status()))
+
+    // The loser gets 403 if their request had begun, and 401 if it hadn't.
+    expect statuses.sorted() == [204, 401] or statuses.sorted() == [204, 403]
+    people = admins[if statuses[0] == 204 { 0 } else { 1 }].get("/people")
+    expect people.int_at("items.size") == 1 and people.text_at("items.0.role") == "admin"
   })
 }
 
