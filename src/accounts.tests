@@ -85,6 +85,34 @@ test "eleven minutes after logging in, an admin has to log in again to remove an
   })
 }
 
+test "anyone can be removed, by just those who may, however long ago they logged in" {
+  with_server(() => {
+    first = logged_in("admin")
+    (own_role, other_role) = (each(Role.all), each(Role.all))
+    other = hired(first, "otto", other_role.name)
+    remover = hired(first, "rita", own_role.name)
+
+    // Using a session doesn't make its login any more recent, and nor does a restart.
+    is_late = each(false, true)
+    move_clock(590s)
+    expect remover.get("/looms").status() == 200
+    if is_late { move_clock(20s) }
+    kill()
+    start([])
+
+    may_remove = match own_role {
+      :inspector => false
+      :manager => other_role is :inspector
+      :admin => other_role is not :admin or not is_late
+    }
+
+    expect remover.delete(path_of("rita", first)).status() == 403
+    expect remover.delete(path_of("otto", first)).status() == if may_remove { 204 } else { 403 }
+    expect other.get("/looms").status() == if may_remove { 401 } else { 200 }
+    expect remover.get("/looms").status() == 200
+  })
+}
+
 test "if the only two admins remove each other at once, one of them remains" {
   with_server(() => {
     admin = logged_in("admin")
