@@ -1,7 +1,9 @@
 # Notes
 
 ## Open questions about the spec
-None.
+- **Should adding an admin take a recent login too?** Removing one does, so that a stolen session isn't
+  enough. But an admin's session of any age can still add an admin, whose holder can then log in and remove
+  all the others. The ticket doesn't name `POST /people`, so that's unchanged, and README.md warns of it.
 
 ## Rules that must always hold
 1. Penalty points are whole numbers, and no meter is charged more than the mill's cap, extra points
@@ -26,6 +28,7 @@ None.
 15. Cloth whose faults have no extra points is scored by the mill's table alone.
 16. Withdrawing a fault through a roll never changes the points of a separate roll.
 17. No repeat has, as neighbors, two faults that a smaller roller accounts for.
+18. Only an admin removes an admin, and the mill always keeps one.
 
 ## Other rules
 - A cloth can't be finished before its loom has posted its length, or be longer than it was woven.
@@ -90,8 +93,10 @@ None.
 - Rollers of nearly the same size are all named. Faults that a roller under two thirds the size
   accounts for can be in a larger one's repeat one at a time, and don't count toward it. It accounts for
   each fault that could be in a repeat of its own, even one that the reported repeats leave out.
-- Nobody gives a role above their own, or removes someone whose role isn't below it. A removed
-  person's faults stay, and the loom keys that they issued still work.
+- Nobody gives a role above their own. A removed person's faults stay, and the loom keys that they issued
+  still work.
+- An admin's ten minutes for removing another run from the start of the session that they use. A change of
+  password starts a session, as a login does.
 - Looms and cloths are never deleted.
 - An idempotency key lasts a day. A retry after that posts its fault or its event again.
 - A loom's idempotency keys carry over when it's given a new bearer key, even after a revocation. If two

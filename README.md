@@ -101,6 +101,9 @@ refuses a query name that it doesn't take, with 400 `bad_request` and that name 
 refusal is `{"error": CODE, "message": …}`. Send an `Idempotency-Key` header with a fault or an
 event, so that a retry within a day doesn't post it twice.
 
+A manager can remove an inspector, and an admin can remove anyone but themselves. Removing another admin works
+only within ten minutes of logging in. Later it gets 403 `log_in_again`.
+
 The mill's standard starts as the four-point system:
 
     {
@@ -161,8 +164,11 @@ no more than about three turns of the larger roller from the next. So if both ar
   taken to have shrunk as it did between the nearest two, so places there are the least sure.
 - **A misread tag that still fits shifts the causes around it,** as far as the next found tag on each side,
   and out to the cloth's end if it's one of the two nearest that end. Read it again, or forget the reading.
-- **Removing a manager doesn't end the loom keys that they issued, so issue new ones.** Until then,
-  anyone who kept a copy can post as that loom.
+- **Removing a manager or an admin doesn't end the loom keys that they issued, so issue new ones.** Until
+  then, anyone who kept a copy can post as that loom.
+- **An admin's session can add another admin, however old it is.** So whoever steals one can log in as a new
+  admin, and remove the others. If that happens, start the server with a new `ADMIN_NAME` and `ADMIN_PASSWORD`
+  to get back in. After removing an admin, look in `GET /people` for any that they added.
 
 ## What's proved
 
@@ -251,7 +257,10 @@ reading is only checked. That a roll lies within its cloth is only proved, of a 
   the most faults allowed, laid out to be slow. The largest also has 1,000 found tags.
 - **That a list refuses a query name that it doesn't take.** A list that skips that check doesn't
   compile, but the check itself is only tested.
-- **Who else may use each route,** including who issues keys and adds people.
+- **Who else may use each route,** including who issues keys, and who adds and removes people.
+- **That only an admin removes an admin, and that the mill keeps one,** even if two remove each other at once.
+  What's proved is that the route sets aside the library's check of ranks only for an admin who is removing
+  someone else, and whose session was found to be at most ten minutes old.
 - **That no event or tag lies past its cloth's end,** and the quotas.
 - **That acknowledged writes survive** crashes, power losses and disk faults, and that a retry within a
   day, with the same idempotency key, doesn't post twice.

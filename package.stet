@@ -8,3 +8,5 @@ limits src/main.stet
   may edit ($DATA or data) including $MORE_DATA
   // A change that called this would be left out of the proofs of `State.rules`.
   nobody may use saved_state.Tx.skip_proof
+  // This sets aside the library's rule that staff may change only those of a lower role.
+  only src/accounts may use members.allowed_by_app

@@ -1,8 +1,11 @@
 // The mill's people. Nobody joins by themselves: a manager adds them.
+import error
 import json { Json }
 import server/account
 import server/http { Anyone, Created, NoLimit, Reply, Request, Response, SignedIn, Staff }
 import server/members
+import server/rules
+import server/saved_state { Tx }
 import server/verbs { Verbs }
 import ./paging { CheckedQuery, Page, Paging }
 import ./state { database, Role }
@@ -69,10 +72,40 @@ fn list_people(_: Staff<Text>, request: Request, paging: Paging) -> Page<PersonV
   query.page(page.items.map(member => view(member)), page.next)
 }
 
-// Only someone of a higher role may do this. What the person posted stays, since it's the mill's.
+// What the person posted stays, since it's the mill's.
 fn remove_person(manager: Staff<Text>, request: Request, id: Str) -> Response {
+  session_age = age_of_session(manager)
   database.write(request, manager, (_, tx) => {
-    members.remove_account(edit tx, id, members.as_staff(manager), database)
+    permission = permission_to_remove(tx, manager, id, session_age)
+    members.remove_account(edit tx, id, permission, database)
     http.empty(204)
   })
+}
+
+// Returns none if the session has just ended.
+fn age_of_session(manager: Staff<Text>) -> Duration? {
+  sessions = database.members().list_sessions(rules.caller(http.caller_of_staff(manager)))
+  Clock.now() - (try sessions.first_where(it => it.is_current)).started_at
+}
+
+// `as_staff` covers only lower roles. An admin may also remove another, but only just after logging
+// in, so that a stolen session isn't enough. The mill keeps the admin who does it, since the
+// library refuses a change by someone who has been removed meanwhile.
+fn permission_to_remove(
+  tx: Tx,
+  manager: Staff<Text>,
+  id: Str,
+  session_age: Duration?,
+) -> members.Permission {
+  claim before members.allowed_by_app() {
+    tx.role == Role.admin.rank and id != tx.user_id and session_age is some(age) and age <= 10m
+  }
+
+  are_both_admins = tx.role == Role.admin.rank and tx.members.get(id)?.role == Role.admin.rank
+  if not are_both_admins or id == tx.user_id { return members.as_staff(manager) }
+  if not (session_age is some(age) and age <= 10m) {
+    fail error.forbidden("log in again to remove an admin", code: "log_in_again")
+  }
+
+  members.allowed_by_app()
 }

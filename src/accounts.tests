@@ -19,7 +19,7 @@ test "only a manager adds people, and never above their own role" {
   })
 }
 
-test "someone who is removed loses access, and only a higher role removes them" {
+test "someone who is removed loses access, and nobody removes themselves or a higher role" {
   with_server(() => {
     admin = logged_in("admin")
     manager = hired(admin, "mia", "manager")
