@@ -1,6 +1,7 @@
+import json
 import tasks
 import server/scenarios
-import ./scenes { cut_at, finished_cloth, Mill, open_mill, with_server }
+import ./scenes { cut_at, fault_at, finished_cloth, Mill, open_mill, with_server }
 
 with scenarios
 
@@ -40,6 +41,53 @@ test "a roll that's wound backward is cut from the end that was woven last" {
     expect mill.inspector.get("/rolls/R1").json_at("cut_into") == `["A","B"]`
     expect mill.inspector.get("/cloths/C1/rolls").int_at("items.size") == 2
     expect mill.inspector.put("/rolls/R1/winding", `{"winding":"forward"}`).status() == 409
+  })
+}
+
+// R1 gets a 6 m bar at 5 m, and is then rewound.
+fn rewound_roll(mill: Mill) {
+  finished_cloth(mill, "C1", "R1", finished_mm: 100_000)
+  _ = mill.inspector.post("/rolls/R1/faults", fault_at("bar", 5_000, 6_000))
+  _ = mill.inspector.put("/rolls/R1/winding", `{"winding":"backward"}`)
+}
+
+fn cut_as_wound(winding: Str) -> Text {
+  cut = json.object().put("at_mm", 30_000).put("head", "A").put("tail", "B")
+  cut.put("winding", winding).finish()
+}
+
+// A part's stretch of cloth, its winding, its points and its grade.
+fn part(mill: Mill, id: Str) -> Text {
+  (roll, report) = (mill.inspector.get("/rolls/{id}"), mill.manager.get("/reports/rolls/{id}"))
+  stretch = "{roll.int_at("cloth_from_mm")} to {roll.int_at("cloth_to_mm")}"
+  "{stretch}, {roll.text_at("winding")}, {report.int_at("points")}, {report.text_at("grade")}"
+}
+
+test "a cut that's posted after a rewinding is measured in the winding that it names" {
+  with_server(() => {
+    mill = open_mill()
+    rewound_roll(mill)
+    expect mill.inspector.post("/rolls/R1/cut", cut_as_wound("forward")).status() == 201
+    expect part(mill, "A") == "0 to 30000, backward, 24, reject"
+    expect part(mill, "B") == "30000 to 100000, backward, 0, first"
+    expect mill.inspector.get("/rolls/A/faults").int_at("items.0.at_mm") == 19_000
+    expect mill.inspector.get("/rolls/R1").json_at("cut_into") == `["A","B"]`
+    expect mill.manager.get("/reports/looms").int_at("items.0.points") == 24
+  })
+}
+
+test "a cut that names the present winding, or none, is measured as the roll is wound now" {
+  with_server(() => {
+    mill = open_mill()
+    rewound_roll(mill)
+    expect mill.inspector.post("/rolls/R1/cut", cut_as_wound("sideways")).status() == 400
+    expect mill.inspector.get("/rolls/R1").json_at("cut_into") == "[]"
+
+    cut = each(cut_at(30_000, "A", "B"), cut_as_wound("backward"))
+    expect mill.inspector.post("/rolls/R1/cut", cut).status() == 201
+    expect part(mill, "A") == "70000 to 100000, backward, 0, first"
+    expect part(mill, "B") == "0 to 70000, backward, 24, second"
+    expect mill.manager.get("/reports/looms").int_at("items.0.points") == 24
   })
 }
 
