@@ -7,7 +7,7 @@ import ./plain_mill {
   Band, Cause, Cloth, Event, Fault, Grade, Limits, Penalties, RepeatRule, Roll, Run, Standard, Tag,
   Total,
 }
-import ./scenes { cut_at, loom_with_key, Mill, open_mill, tag_at, with_server }
+import ./scenes { loom_with_key, Mill, open_mill, tag_at, with_server }
 
 with scenarios
 
@@ -52,19 +52,34 @@ fn Day.weave(edit self, id: Str) {
   @cloths.push(cloth)
 }
 
+// Half of the cuts say how the roll was wound when they were measured, which may be either way.
 fn Day.cut(edit self, cloth: Int, index: Int) {
   roll = copy @cloths[cloth].rolls[index]
   if roll.tape.size == 1 { return }
   at = 1 + @place_below(roll.tape.size - 1)
   (head, tail) = ("{roll.id}a", "{roll.id}b")
-  status = @mill.inspector.post("/rolls/{roll.id}/cut", cut_at(at, head, tail)).status()
+  var sent = json.object().put("at_mm", at).put("head", head).put("tail", tail)
+  var was_turned = roll.is_turned
+  if @rng.chance(0.5) {
+    was_turned = @rng.chance(0.5)
+    sent = sent.put("winding", winding(was_turned))
+  }
+
+  status = @mill.inspector.post("/rolls/{roll.id}/cut", sent.finish()).status()
   expect status == if roll.is_cut { 409 } else { 201 }
   if roll.is_cut { return }
 
   edit rolls = @cloths[cloth].rolls
   rolls[index].is_cut = true
-  rolls.push(Roll { id: head, tape: roll.tape[..at], is_turned: roll.is_turned })
-  rolls.push(Roll { id: tail, tape: roll.tape[at..], is_turned: roll.is_turned })
+  from_inside = roll.tape.size - at
+  (head_tape, tail_tape) = if was_turned == roll.is_turned {
+    (roll.tape[..at], roll.tape[at..])
+  } else {
+    (roll.tape[from_inside..], roll.tape[..from_inside])
+  }
+
+  rolls.push(Roll { id: head, tape: head_tape, is_turned: roll.is_turned })
+  rolls.push(Roll { id: tail, tape: tail_tape, is_turned: roll.is_turned })
 }
 
 fn Day.rewind(edit self, cloth: Int, index: Int) {
