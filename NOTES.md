@@ -51,8 +51,10 @@
   Striking one out frees its label.
 - Labels are case-sensitive, and are unique among looms, among cloths, among rolls and among one cloth's
   tags. A kind of fault is any label in lower case.
-- A cut is measured as the roll is wound then, and both parts keep that winding. The old label can't
-  be cut or rewound again, but still takes late faults and readings, and still has a report.
+- A cut is measured in the `winding` that it gives, or else as the roll is wound when it's posted. Both
+  parts have the roll's present winding, and `cut_into` lists the head first, even if it's now the inner
+  part. The old label can't be cut or rewound again, but still takes late faults and readings, and still
+  has a report.
 - A roll is charged for whatever part of a fault is on it. A loom is charged for each finished cloth
   as if it were uncut, so its total can differ from the sum of its rolls.
 - The cap is on any stretch a meter long, so faults at 900 mm and 1,100 mm share one.

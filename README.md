@@ -78,7 +78,7 @@ inspector may. A field with a `?` may be left out.
 | | `PUT /cloths/:id/woven` | `woven_mm`, when the cloth comes off the loom |
 | An inspector | `POST /cloths/:id/finishing` | `finished_mm` of the whole cloth, its first `roll`, `winding` |
 | | `DELETE /cloths/:id/finishing` | Undoes that, any cuts and any readings of tags, if the cloth has no faults |
-| | `POST /rolls/:id/cut` | `at_mm`, and new labels for the `head` (the outer part) and the `tail` |
+| | `POST /rolls/:id/cut` | `at_mm`, new labels for the `head` and the `tail`, and `winding?` as for a fault. The head is the part at the end that `at_mm` is measured from |
 | | `PUT /rolls/:id/winding` | `winding` |
 | | `POST /rolls/:id/faults` | `kind`, `at_mm`, `length_mm?` (1), `extra_points?` (0), `note?`, and `winding?` if the roll may have been rewound since it was measured |
 | | `DELETE /rolls/:id/faults/:fault` | Withdraws their own, if all of it is on that roll. A manager can withdraw anyone's |

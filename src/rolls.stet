@@ -135,7 +135,8 @@ fn rewind_roll(person: SignedIn<Text>, request: Request, id: Label, sent: Rewind
   })
 }
 
-data Cut is Json { at_mm: Length, head: Label, tail: Label }
+// `winding` is how the roll was wound when the cut was measured, if it may have been rewound since.
+data Cut is Json { at_mm: Length, head: Label, tail: Label, winding: Winding? = none }
 data CutView is Json { head: RollView, tail: RollView }
 
 // Both parts get new labels, so that a label always means the same stretch of cloth.
@@ -146,9 +147,10 @@ fn cut_roll(person: SignedIn<Text>, request: Request, id: Label, cut: Cut) -> Re
       fail error.new(422, "a cut has to be inside the roll", code: "past_the_end")
     }
 
-    (head_piece, tail_piece) = roll.piece.cut(cut.at_mm)
-    head = add_roll(edit state, cut.head, roll.cloth, head_piece)
-    tail = add_roll(edit state, cut.tail, roll.cloth, tail_piece)
+    as_measured = roll.piece.wound(cut.winding else roll.piece.winding)
+    (head_piece, tail_piece) = as_measured.cut(cut.at_mm)
+    head = add_roll(edit state, cut.head, roll.cloth, head_piece.wound(roll.piece.winding))
+    tail = add_roll(edit state, cut.tail, roll.cloth, tail_piece.wound(roll.piece.winding))
     roll.cut_into = [cut.head, cut.tail]
     state.rolls.put(id, roll)
     Created(CutView { head, tail }).respond()

@@ -82,7 +82,7 @@ pub TagIndexes is store.Indexes<(Text, Text), Tag> {
   fn add_keys(edit self, key: (Text, Text), tag: Tag) { @place.add((key.0, tag.woven_mm)) }
 }
 
-// A roll that has been cut is kept, with the labels of its two parts.
+// A roll that has been cut is kept, with the labels of its head and its tail.
 pub data Roll { cloth: Text, piece: Piece, cut_into: List<Text> = [] }
 
 pub fn Roll.is_cut(self) -> Bool { not @cut_into.is_empty() }
@@ -316,11 +316,13 @@ pub State is saved_state.Stored {
       roll = now else return true
       if was is some(earlier) and earlier.is_cut() { return roll == earlier }
       [head, tail] = roll.cut_into else return not roll.is_cut()
-      rolls.get(head) is some(outer)
-        and rolls.get(tail) is some(inner)
-        and outer.cloth == roll.cloth
-        and inner.cloth == roll.cloth
-        and roll.piece.is_made_of(outer.piece, inner.piece)
+
+      // The head is the inner part if the roll was rewound after the cut was measured.
+      rolls.get(head) is some(a)
+        and rolls.get(tail) is some(b)
+        and a.cloth == roll.cloth
+        and b.cloth == roll.cloth
+        and (roll.piece.is_made_of(a.piece, b.piece) or roll.piece.is_made_of(b.piece, a.piece))
     })
 
     kept_cut_in_two =

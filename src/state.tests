@@ -97,8 +97,10 @@ fn cut_into(edit state: State, head: Roll, tail: Roll) {
 test "a cut leaves two parts that together are the roll" {
   (head, tail) = (forward(0, 30), forward(30, 80))
   expect is_allowed(:inspector, state => cut_into(edit state, head, tail))
+  expect is_allowed(:inspector, state => cut_into(edit state, tail, head))
   for (bad_head, bad_tail) in [
-    (tail, head),
+    (head, head),
+    (tail, tail),
     (forward(1, 30), tail),
     (forward(0, 29), tail),
     (forward(0, 31), tail),
@@ -109,6 +111,7 @@ test "a cut leaves two parts that together are the roll" {
     (head, Roll { ..tail, cloth: "C2" }),
   ] {
     expect not is_allowed(:admin, state => cut_into(edit state, bad_head, bad_tail))
+    expect not is_allowed(:admin, state => cut_into(edit state, bad_tail, bad_head))
   }
 
   expect not may_edit_roll(roll => roll.cut_into = ["A", "B"])
