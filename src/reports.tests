@@ -527,6 +527,15 @@ test "two damaged rollers are both named, though every other mark of the larger 
   })
 }
 
+test "two marks side by side are two repeats, in whichever order they're posted" {
+  with_server(() => {
+    places: List<Int> = [998, 1_497, 2_005, 2_498, 1_014, 1_505, 2_011, 2_510]
+    (repeats, named) = traced_spots(each(places, places.reversed()), [("take-up", 500)])
+    expect repeats.map(it => (it[0], it[1])) == [(500, 4), (500, 4)]
+    expect named.all(it => it == "take-up")
+  })
+}
+
 test "a loom's total stays the same however its cloth is cut and wound" {
   with_server(() => {
     mill = open_mill()
