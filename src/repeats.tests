@@ -39,6 +39,13 @@ test "stray faults neither break a run nor join it" {
     == [(500, [0, 510, 1_020, 1_520])]
 }
 
+test "strays that make no repeat of their own don't take the place of a mark that fits better" {
+  marks: List<Int> = [100, 600, 1_100, 1_600]
+  for strays in [[90, 610, 1_090, 1_610], [110, 590, 1_110, 1_590], [300, 800, 1_090, 1_800]] {
+    expect found(seen("oil", (marks + strays).map(at => Position(at))), [500]) == [(500, marks)]
+  }
+}
+
 test "two marks on one roller are two repeats" {
   expect found(seen("oil", [0, 100, 500, 600, 1_000, 1_100, 1_500, 1_600]), [500])
     == [(500, [0, 500, 1_000, 1_500]), (500, [100, 600, 1_100, 1_600])]
@@ -286,6 +293,41 @@ fn places_with_misses(edit rng: random.Rng, start: Int) -> List<Position> {
     turn += 1
     misses += 1
   }
+}
+
+// Two marks on the same turns of a 500 mm roller, each of which is a repeat by itself. Their gaps
+// use all of the tolerance, so they cross and drift apart, though never by more than 200 mm.
+fn marks_side_by_side(edit rng: random.Rng, rule: RepeatRule) -> List<Position> {
+  slack = 5 * rule.tolerance_percent
+  var places = List<Position>(), one = 1_000, other = 1_000 + rng.below(2 * slack)
+  var counted = 0, turns = 1
+  loop {
+    places.extend([one, other])
+    if turns == 1 { counted += 1 }
+    if counted >= rule.min_occurrences and rng.chance(0.3) { return places }
+
+    turns = if turns == 1 and rng.chance(0.15) { 2 } else { 1 }
+    (step, other_step) = (rng.between(-slack, slack), rng.between(-slack, slack))
+    is_too_far = (other + other_step - one - step).abs() > 200
+    one += turns * 500 + step
+    other += turns * 500 + if is_too_far { step } else { other_step }
+  }
+}
+
+test "two marks side by side on the same turns are two repeats that have all of their faults" (
+  seed: u64,
+  tolerance_percent: Tolerance,
+) {
+  var rng = random.new(seed)
+  rule = RepeatRule { min_occurrences: rng.between(3, 6), tolerance_percent }
+  var places = marks_side_by_side(edit rng, rule)
+  rng.shuffle(edit places)
+
+  // Faults of another kind make no difference, and nor do those that are far away.
+  others = seen("hole", places.map(at => at + 1)).first_items(2) + seen("oil", [1_000_000])
+  repeats = found(seen("oil", places) + others, [500, 1_000], rule)
+  expect repeats.map(it => it.0) == [500, 500]
+  expect repeats.flat_map(it => it.1).sorted() == places.map(at => Int(at)).sorted()
 }
 
 test "a damaged roller is named for all of its marks though some are missed, and no other is" (
