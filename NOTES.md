@@ -91,7 +91,8 @@
   them and rounded down.
 - Two marks on one roller are two repeats, even side by side, and no fault is in both. The longest run
   is taken first, and then others until the faults that are left make none. The longest is the one with
-  the most marks that count, and then with the most marks.
+  the most marks that count, and then with the most marks. If it has a second mark beside it on every turn,
+  the earlier fault of each turn goes in one repeat, and the later in the other.
 - Rollers of nearly the same size are all named. Faults that a roller under two thirds the size
   accounts for can be in a larger one's repeat one at a time, and don't count toward it. It accounts for
   each fault that could be in a repeat of its own, even one that the reported repeats leave out.

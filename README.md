@@ -148,6 +148,11 @@ running. The mark after a missed turn doesn't count toward `min_occurrences`. Wh
 the cloth can't settle which roller it was, since every other mark of a 500 mm roller looks just like the
 marks of a 1,000 mm one. The report may then name the larger roller or none, so check the smaller one too.
 
+Two marks that lie side by side on the same turns, with no other faults about, are two repeats that have all of
+their faults, if each would be a repeat alone. Either of two close faults may go in either repeat. Where close
+marks are found on different turns, the cloth can't settle the grouping, so the report may have more repeats
+than there are marks, or fewer, and leave some faults out. So it may with three close marks, or strays among two.
+
 A fault that a smaller roller accounts for can be in a larger one's repeat, but doesn't count, and two such
 faults are never neighbors in it. Strays or misread marks that lie close enough together can still pass for a
 repeat, with a damaged smaller roller's marks between them. That takes `min_occurrences` of them or more, each
@@ -212,7 +217,7 @@ About causes:
   `distance_mm` is how far it is from there.
 
 Finding the causes is only tested: that a repeat or an event which is there gets reported, that it comes from
-the right cloth, and which roller or event is named. A roller that fits the marks may not be the one that made
+the right cloth, how close marks are grouped, and which roller or event is named. A roller that fits the marks may not be the one that made
 them.
 
 About places in the cloth:

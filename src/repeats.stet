@@ -163,8 +163,17 @@ spec fn has_echoes_apart(run: [Size], standings: [Standing]) -> Bool {
   }
 }
 
-spec fn is_untaken(run: [Size], standings: [Standing]) -> Bool {
-  every i in run { i < standings.size and standings[i] is not :taken }
+// A run that could still be taken.
+spec fn is_open_run(
+  run: [Size],
+  in_order: [Sighting],
+  standings: [Standing],
+  circumference: Int,
+  percent: Int,
+) -> Bool {
+  is_run(run, in_order, circumference, percent)
+    and has_echoes_apart(run, standings)
+    and every i in run { i < standings.size and standings[i] is not :taken }
 }
 
 spec fn is_same_or_taken(now: [Standing], before: [Standing]) -> Bool {
@@ -207,8 +216,9 @@ fn runs(
 
       run = run_up_to(end, links, in_order, standings, circumference, percent)
       if counted(run, in_order, standings, circumference) >= rule.min_occurrences {
-        for i in run { standings[i] = :taken }
-        found.push(run)
+        own = uncrossed(run, in_order, standings, circumference, percent)
+        for i in own { standings[i] = :taken }
+        found.push(own)
       } else if wasted_steps < in_order.size {
         for i in run {
           links[i] = links_to(i, links, in_order, standings, circumference, percent)
@@ -223,6 +233,97 @@ fn runs(
   }
 
   found
+}
+
+// Where two marks lie side by side, the best run may cross from one to the other, and leave
+// sightings that make no run. But if each mark is a run, then so are the earlier sightings of each
+// turn, and so are the later. This returns whichever of those ends as `run` does, or `run` itself
+// if there's no such pair.
+fn uncrossed(
+  run: [Size],
+  in_order: [Sighting],
+  standings: [Standing],
+  circumference: Length,
+  percent: Tolerance,
+) -> List<Size> {
+  proved require is_open_run(run, in_order, standings, circumference, percent)
+  claim is_open_run(result, in_order, standings, circumference, percent)
+  claim counted(result, in_order, standings, circumference)
+    == counted(run, in_order, standings, circumference)
+
+  var earlier = List<Size>(), later = List<Size>()
+  for i in run {
+    j = nearest_on_its_turn(i, in_order, standings, circumference) else return run
+    earlier.push(min(i, j))
+    later.push(max(i, j))
+  }
+
+  count = counted(run, in_order, standings, circumference)
+  for side in [earlier, later] {
+    if not makes_a_run(side, in_order, standings, circumference, percent) { return run }
+    if counted(side, in_order, standings, circumference) != count { return run }
+  }
+
+  if earlier.last() == run.last() { earlier } else { later }
+}
+
+// Returns the nearest other sighting of the same kind that's within half a turn, and isn't taken.
+fn nearest_on_its_turn(
+  i: Size,
+  in_order: [Sighting],
+  standings: [Standing],
+  circumference: Length,
+) -> Size? {
+  sighting = in_order[i]
+  var nearest: Size? = none, least = circumference / 2 + 1
+  for step in [-1, 1] {
+    var j = i + step
+    while in_order.get(j) is some(other) and (other.at - sighting.at).abs() < least {
+      if standings[j] is not :taken and other.kind == sighting.kind {
+        (nearest, least) = (j, (other.at - sighting.at).abs())
+      }
+
+      j += step
+    }
+  }
+
+  nearest
+}
+
+fn makes_a_run(
+  run: [Size],
+  in_order: [Sighting],
+  standings: [Standing],
+  circumference: Length,
+  percent: Tolerance,
+) -> Bool {
+  claim if result {
+    is_open_run(run, in_order, standings, circumference, percent)
+  }
+
+  var is_after_miss = false
+  for k, i in run {
+    invariant is_open_run(run[..k], in_order, standings, circumference, percent)
+    invariant if k >= 2 and not is_after_miss {
+      is_turns_later(1, in_order[run[k - 2]], in_order[run[k - 1]], circumference, percent)
+    }
+
+    sighting = in_order[i]
+    if standings[i] is :taken { return false }
+    if k == 0 { continue }
+
+    j = run[k - 1]
+    turns = turns_between(in_order[j], sighting, circumference)
+    off_by = (sighting.at - in_order[j].at - turns * circumference).abs()
+    if off_by * 100 > circumference * percent or (turns == 2 and is_after_miss) { return false }
+    if in_order[j].kind != sighting.kind or not standings[i].may_follow(standings[j]) {
+      return false
+    }
+
+    is_after_miss = turns == 2
+  }
+
+  true
 }
 
 // How many of a run's sightings count.
@@ -270,14 +371,14 @@ fn on_any_run(
     onward = standings[i].worth(1) + max(by_one[i], by_two[i])
     (from, to) = turns_before(i, 1, in_order, circumference, percent)
     for j in from..to {
-      if not standings[i].may_follow(standings[j]) { continue }
-      if onward > by_one[j] and in_order[j].kind == sighting.kind { by_one[j] = onward }
+      if onward <= by_one[j] or not standings[i].may_follow(standings[j]) { continue }
+      if in_order[j].kind == sighting.kind { by_one[j] = onward }
     }
 
     (far_from, far_to) = turns_before(i, 2, in_order, circumference, percent)
     for j in far_from..far_to {
-      if not standings[i].may_follow(standings[j]) { continue }
-      if by_one[i] > by_two[j] and in_order[j].kind == sighting.kind { by_two[j] = by_one[i] }
+      if by_one[i] <= by_two[j] or not standings[i].may_follow(standings[j]) { continue }
+      if in_order[j].kind == sighting.kind { by_two[j] = by_one[i] }
     }
   }
 
@@ -298,25 +399,20 @@ fn run_up_to(
 ) -> List<Size> {
   require end < in_order.size, standings[end] is not :taken
   proved require is_in_order(in_order)
-  claim is_run(result, in_order, circumference, percent)
-  claim has_echoes_apart(result, standings) and is_untaken(result, standings)
+  claim is_open_run(result, in_order, standings, circumference, percent)
 
   var run = List<Size>(), next: Size? = end, is_before_miss = false
   while next is some(i) {
     // With the next sighting, it's still a run.
-    invariant is_run(
+    invariant is_open_run(
       (if next is some(j) { run + [j] } else { run }).reversed(),
       in_order,
+      standings,
       circumference,
       percent,
     )
     invariant if next is some(j) and run.last() is some(later) and not is_before_miss {
       is_turns_later(1, in_order[j], in_order[later], circumference, percent)
-    }
-
-    invariant {
-      so_far = (if next is some(j) { run + [j] } else { run }).reversed()
-      has_echoes_apart(so_far, standings) and is_untaken(so_far, standings)
     }
 
     run.push(i)
@@ -404,18 +500,18 @@ fn links_to(
 
   claim result.best.may_lead_to(i, standings) and result.without_miss.may_lead_to(i, standings)
 
-  sighting = in_order[i]
-  var best = Link { counted: standings[i].worth(1), size: 1 }, without_miss = best
+  (sighting, standing) = (in_order[i], standings[i])
+  var best = Link { counted: standing.worth(1), size: 1 }, without_miss = best
   for turns in 1..=2 {
     if turns == 2 { without_miss = best }
     (from, to) = turns_before(i, turns, in_order, circumference, percent)
     for j in from..to {
-      if not standings[i].may_follow(standings[j]) { continue }
+      if not standing.may_follow(standings[j]) { continue }
       before = if turns == 1 { links[j].best } else { links[j].without_miss }
       link = Link {
         previous: j,
         turns,
-        counted: before.counted + standings[i].worth(turns),
+        counted: before.counted + standing.worth(turns),
         size: before.size + 1,
         error: before.error + (sighting.at - in_order[j].at - turns * circumference).abs(),
       }

@@ -41,9 +41,14 @@ test "stray faults neither break a run nor join it" {
 
 test "strays that make no repeat of their own don't take the place of a mark that fits better" {
   marks: List<Int> = [100, 600, 1_100, 1_600]
-  for strays in [[90, 610, 1_090, 1_610], [110, 590, 1_110, 1_590], [300, 800, 1_090, 1_800]] {
+  for strays in [[90, 610, 1_090, 1_700], [110, 590, 1_110, 1_500], [300, 800, 1_090, 1_800]] {
     expect found(seen("oil", (marks + strays).map(at => Position(at))), [500]) == [(500, marks)]
   }
+}
+
+test "close faults that can be sorted into two marks are two repeats" {
+  expect found(seen("oil", [100, 600, 1_100, 1_600, 90, 610, 1_090, 1_610]), [500]).size == 2
+  expect found(seen("oil", [100, 600, 1_100, 1_600, 110, 590, 1_110, 1_590]), [500]).size == 2
 }
 
 test "two marks on one roller are two repeats" {

@@ -1,7 +1,7 @@
 // Fills one cloth to every quota on the built server, with its faults laid out to make the reports
 // as slow and as large as they can be. Then it kills the server, and asks for those reports. Two
-// more cloths have faults that lead the search for repeats into dead ends, and the last has shrunk
-// differently between each pair of its tags.
+// more cloths have faults that lead the search for repeats into dead ends, one has two marks side
+// by side, and the last has shrunk differently between each pair of its tags.
 import exec
 import json { Json }
 import settings
@@ -167,6 +167,16 @@ fn check_dead_ends(admin: web.Client, loom: web.Client) {
   if repeats_among(admin, loom, "chains", chains) != 20 { panic("a repeat was missed") }
 }
 
+// Two marks run side by side down the whole cloth, and the best fit keeps crossing between them.
+fn check_close_marks(admin: web.Client, loom: web.Client) {
+  set_rollers(admin, List.filled(20, 500))
+  offsets = [0, 16, 0, 8, 7, 13, 0, 12]
+  places = List.filled_by(5_000, i => i / 2 * 500 + offsets[i % 8])
+  if repeats_among(admin, loom, "close", places) != 20 * 2 {
+    panic("two marks weren't two repeats")
+  }
+}
+
 data Placed is Json { woven_from_mm: Int }
 
 // There's a fault at each tag, so they're evenly spaced only as woven.
@@ -218,6 +228,7 @@ fn main() {
   _ = timed_get(admin, "/cloths/C/tags?limit=200")
   _ = timed_get(admin, "/cloths?limit=200")
   check_dead_ends(admin, loom)
+  check_close_marks(admin, loom)
   check_uneven_cloth(admin, loom)
 
   if exec.stop(server, :term, 10s) is not :exited(0) { panic("the server didn't stop cleanly") }
