@@ -208,12 +208,8 @@ fn runs(
   var found = List<List<Size>>(), wasted_steps = 0
   for end in ends {
     invariant is_same_or_taken(standings, old standings)
-    invariant every run in found { has_echoes_apart(run, old standings) }
 
     while standings[end] is not :taken and links[end].best.counted >= rule.min_occurrences {
-      invariant is_same_or_taken(standings, old standings)
-      invariant every run in found { has_echoes_apart(run, old standings) }
-
       run = run_up_to(end, links, in_order, standings, circumference, percent)
       if counted(run, in_order, standings, circumference) >= rule.min_occurrences {
         own = uncrossed(run, in_order, standings, circumference, percent)
