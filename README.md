@@ -151,7 +151,8 @@ marks of a 1,000 mm one. The report may then name the larger roller or none, so 
 Two marks that lie side by side on the same turns, with no other faults about, are two repeats that have all of
 their faults, if each would be a repeat alone. Either of two close faults may go in either repeat. Where close
 marks are found on different turns, the cloth can't settle the grouping, so the report may have more repeats
-than there are marks, or fewer, and leave some faults out. So it may with three close marks, or strays among two.
+than there are marks, or fewer, and leave some faults out. The same goes for three close marks, or for two with
+strays among them.
 
 A fault that a smaller roller accounts for can be in a larger one's repeat, but doesn't count, and two such
 faults are never neighbors in it. Strays or misread marks that lie close enough together can still pass for a
@@ -251,10 +252,10 @@ reading is only checked. That a roll lies within its cloth is only proved, of a 
 ## What's only tested
 
 - **That the routes accept good requests, and send the right answers.** src/agreement.tests sends drawn
-  cuts, rewindings, faults, extra points, events, tags, readings, rollers and standards through them. As it
-  goes, it compares the reports with a plain model, src/plain_mill.tests. Its looms have one roller each, so
-  through the routes, several rollers, periods and paging have only examples. src/repeats.tests draws
-  marks for several rollers, with some of them missed or misread, and with strays.
+  cuts, rewindings, faults, withdrawals, extra points, events, tags, readings, rollers and standards through
+  them. As it goes, it compares the reports with a plain model, src/plain_mill.tests. Its looms have one roller
+  each, so through the routes, several rollers, periods and paging have only examples. src/repeats.tests draws
+  marks for several rollers, with some of them missed, misread or side by side, and with strays.
 - **That extra points never lower a roll's points,** though they can leave less of the cap for another fault.
 - **That the order in which tags were found makes no difference.** No order is stored, and the plain model
   has none.
