@@ -164,6 +164,14 @@ no more than about three turns of the larger roller from the next. So if both ar
 - **A roll that nobody has inspected shows as first grade.** A grade goes by the faults posted so far.
 - **Extra points stop at the cap.** With a cap of 4, an oil spot with 10 extra points is charged 4, and they
   add nothing to a fault that's already due 4.
+- **A sheet that's posted twice without idempotency keys counts twice.** Nothing notices the copies.
+- **A rewinding doesn't put right a wrong winding at finishing.** It counts as a real one, so the faults
+  that were already posted stay mirrored in the cloth. Withdraw them and post them again.
+- **Of two managers who edit the standard at once, the later overwrites the earlier.** Both get 200.
+- **Marks of varying length can be missed on a backward roll.** A repeat's gaps are measured between the ends
+  that were woven first, and on such a roll those are the faults' far ends.
+- **A sound smaller roller can be named in place of a damaged larger one,** if strays lie between the larger
+  one's marks, just where the smaller would have left its own.
 - **Changing a loom's rollers changes the causes given for its old cloth.** Every report uses the
   rollers that the loom has today.
 - **The kept ends are estimates.** Nothing measures what was trimmed. The cloth beyond the outermost tags is
