@@ -7,7 +7,10 @@ import ./plain_mill {
   Band, Cause, Cloth, Event, Fault, Grade, Limits, Penalties, RepeatRule, Roll, Run, Standard, Tag,
   Total,
 }
-import ./scenes { loom_with_key, Mill, open_mill, tag_at, with_server }
+import ./scenes {
+  cut_at, fault_at, finished_cloth, loom_with_key, Mill, open_mill, reading_at, roller, set_rollers,
+  tag_at, with_server,
+}
 
 with scenarios
 
@@ -40,11 +43,8 @@ fn Day.weave(edit self, id: Str) {
   finished_mm = @one_of([2_000, 3_001, 4_000])
   woven_mm = finished_mm + @one_of([0, 0, 333, 1_000])
   is_turned = @rng.chance(0.5)
-  _ = @keys[loom].post("/cloths", json.object().put("id", id).finish())
-  _ = @keys[loom].put("/cloths/{id}/woven", json.object().put("woven_mm", woven_mm).finish())
-  sent =
-    json.object().put("finished_mm", finished_mm).put("roll", id).put("winding", winding(is_turned))
-  expect @mill.inspector.post("/cloths/{id}/finishing", sent.finish()).status() == 201
+  mill = Mill { ..@mill, loom: @keys[loom] }
+  finished_cloth(mill, id, id, finished_mm, woven_mm, winding(is_turned))
 
   var cloth = Cloth { id, loom: looms[loom], woven_mm, finished_mm }
   tape = if is_turned { cloth.whole_tape().reversed() } else { cloth.whole_tape() }
@@ -58,14 +58,10 @@ fn Day.cut(edit self, cloth: Int, index: Int) {
   if roll.tape.size == 1 { return }
   at = 1 + @place_below(roll.tape.size - 1)
   (head, tail) = ("{roll.id}a", "{roll.id}b")
-  var sent = json.object().put("at_mm", at).put("head", head).put("tail", tail)
-  var was_turned = roll.is_turned
-  if @rng.chance(0.5) {
-    was_turned = @rng.chance(0.5)
-    sent = sent.put("winding", winding(was_turned))
-  }
-
-  status = @mill.inspector.post("/rolls/{roll.id}/cut", sent.finish()).status()
+  names_winding = @rng.chance(0.5)
+  was_turned = if names_winding { @rng.chance(0.5) } else { roll.is_turned }
+  sent = cut_at(at, head, tail, if names_winding { winding(was_turned) } else { none })
+  status = @mill.inspector.post("/rolls/{roll.id}/cut", sent).status()
   expect status == if roll.is_cut { 409 } else { 201 }
   if roll.is_cut { return }
 
@@ -100,16 +96,14 @@ fn Day.post_fault(edit self, cloth: Int, index: Int, kind: Str, at: Int, length:
   is_from_other_end = @rng.chance(0.2)
   extra_points = if cloth == 0 { @one_of([0, 0, 0, 1, 1, 2, 5, 12]) } else { 0 }
   roll = @cloths[cloth].rolls[index]
-  var sent = json.object().put("kind", kind).put("length_mm", length)
-  if extra_points > 0 { sent = sent.put("extra_points", extra_points) }
-  if is_from_other_end and at + length <= roll.tape.size {
-    sent =
-      sent.put("at_mm", roll.tape.size - at - length).put("winding", winding(not roll.is_turned))
+  extra: Int? = if extra_points > 0 { extra_points } else { none }
+  sent = if is_from_other_end and at + length <= roll.tape.size {
+    fault_at(kind, roll.tape.size - at - length, length, extra, winding(not roll.is_turned))
   } else {
-    sent = sent.put("at_mm", at)
+    fault_at(kind, at, length, extra)
   }
 
-  reply = @mill.inspector.post("/rolls/{roll.id}/faults", sent.finish())
+  reply = @mill.inspector.post("/rolls/{roll.id}/faults", sent)
   if at + length > roll.tape.size {
     expect reply.status() == 422
     return
@@ -226,12 +220,12 @@ fn Day.find_tag(edit self, cloth: Int, which: Int) {
   if rolls.is_empty() { return }
   (roll, at) = @one_of(rolls)
   sent = if at <= roll.tape.size and @rng.chance(0.3) {
-    json.object().put("at_mm", roll.tape.size - at).put("winding", winding(not roll.is_turned))
+    reading_at(roll.tape.size - at, winding(not roll.is_turned))
   } else {
-    json.object().put("at_mm", at)
+    reading_at(at)
   }
 
-  reply = @mill.inspector.put("/rolls/{roll.id}/tags/{changed.tags[which].id}", sent.finish())
+  reply = @mill.inspector.put("/rolls/{roll.id}/tags/{changed.tags[which].id}", sent)
   changed.tags[which].finished_mm = line
   if at > roll.tape.size {
     expect reply.text_at("error") == "past_the_end"
@@ -272,8 +266,7 @@ fn Day.take_tag_step(edit self) {
 fn Day.change_roller(edit self) {
   loom = @one_of(looms)
   size = @one_of([250, 490, 500])
-  roller = json.object().put("name", "take-up").put("circumference_mm", size).finish()
-  expect @mill.manager.put("/looms/{loom}", "\{\"rollers\":[{roller}]}").status() == 200
+  set_rollers(@mill.manager, loom, [roller("take-up", size)])
   @circumferences[loom] = size
 }
 

@@ -1,8 +1,6 @@
 import tasks
 import server/scenarios { kill, start }
-import ./scenes {
-  cut_at, fault_at, finished_cloth, glaring_fault_at, hired, Mill, open_mill, with_server,
-}
+import ./scenes { cut_at, fault_at, finished_cloth, hired, Mill, open_mill, with_server }
 
 with scenarios
 
@@ -69,9 +67,9 @@ test "a fault shows its extra points as they were posted, or 0, even after a res
     mill = open_mill()
     finished_cloth(mill, "C1", "R1", finished_mm: 100_000)
     for (fault, extra_points) in [
-      (glaring_fault_at("oil", 10_000, 1, 2), 2),
+      (fault_at("oil", 10_000, 1, extra_points: 2), 2),
       (fault_at("slub", 20_000, 100), 0),
-      (glaring_fault_at("oil", 30_000, 1, 1_000), 1_000),
+      (fault_at("oil", 30_000, 1, extra_points: 1_000), 1_000),
     ] {
       posted = mill.inspector.post("/rolls/R1/faults", fault)
       expect posted.status() == 201 and posted.int_at("extra_points") == extra_points
@@ -93,7 +91,7 @@ test "extra points have to be a whole number from 0 to 1,000" {
   with_server(() => {
     mill = open_mill()
     finished_cloth(mill, "C1", "R1", finished_mm: 100_000)
-    fault = glaring_fault_at("oil", 5, 1, 0)
+    fault = fault_at("oil", 5, 1, extra_points: 0)
     for bad in ["-1", "1001", "1.5", `"2"`, `""`, "null", "true", "[2]", "18446744073709551618"] {
       reply = mill.inspector.post("/rolls/R1/faults", fault.replace(":0", ":{bad}"))
       expect reply.status() == 400 and reply.text_at("error") == "bad_request"

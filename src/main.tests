@@ -8,8 +8,8 @@ import server/verbs { Verbs }
 import ./geometry { Shrinkage }
 import ./state { Cloth, Event, State, Tag }
 import ./scenes {
-  cut_at, fault_at, finished_cloth, glaring_fault_at, hired, logged_in, loom_with_key, Mill,
-  open_mill, tag_at, with_server,
+  cut_at, fault_at, finished_cloth, hired, logged_in, loom_with_key, Mill, open_mill, tag_at,
+  with_server,
 }
 
 with scenarios
@@ -23,7 +23,7 @@ fn set_up_shift(name: Str) -> Customer {
   finished_cloth(Mill { manager, inspector, loom }, "{name}-cloth", "{name}-roll")
   _ = loom.post("/cloths/{name}-cloth/events", `{"kind":"stop","at_mm":10}`)
   _ = loom.post("/cloths/{name}-cloth/tags", tag_at("{name}-tag", 20))
-  _ = inspector.post("/rolls/{name}-roll/faults", glaring_fault_at("slub", 5, 10, 2))
+  _ = inspector.post("/rolls/{name}-roll/faults", fault_at("slub", 5, 10, extra_points: 2))
   _ = inspector.put("/rolls/{name}-roll/tags/{name}-tag", `{"at_mm":79988,"winding":"backward"}`)
   _ = inspector.delete("/rolls/{name}-roll/tags/{name}-tag")
   _ = inspector.put("/rolls/{name}-roll/tags/{name}-tag", `{"at_mm":10}`)

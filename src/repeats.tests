@@ -1,4 +1,5 @@
 import random
+import ./scenes { half_and_whole, roller }
 
 const usual = RepeatRule { min_occurrences: 4, tolerance_percent: 3 }
 
@@ -12,7 +13,7 @@ fn found(
   sizes: [Length],
   rule: RepeatRule = usual,
 ) -> List<(Int, List<Int>)> {
-  rollers = sizes.map(size => Roller { name: "r{size}", circumference_mm: size })
+  rollers = sizes.map(size => roller("r{size}", size))
   find(sightings, rollers, rule).map(repeat => {
     (Int(repeat.roller.circumference_mm), repeat.sightings.map(it => Int(it.at)))
   })
@@ -193,11 +194,6 @@ fn drawn_marks(seed: u64, sizes: [Length]) -> List<Sighting> {
   sightings
 }
 
-const half_and_whole: List<Roller> = [
-  Roller { name: "half", circumference_mm: 500 },
-  Roller { name: "whole", circumference_mm: 1_000 },
-]
-
 fn blamed_on(name: Str, repeats: [Repeat]) -> List<Sighting> {
   repeats.filter(repeat => repeat.roller.name == name).flat_map(repeat => repeat.sightings)
 }
@@ -253,7 +249,7 @@ test "no repeat has two neighbors that a smaller roller accounts for, and no oth
 ) {
   sizes: List<Length> = [500, 1_000, 2_000]
   sightings = drawn_marks(seed, sizes)
-  rollers = sizes.map(size => Roller { name: "r{size}", circumference_mm: size })
+  rollers = sizes.map(size => roller("r{size}", size))
   repeats = find(sightings, rollers, usual)
   for size in sizes {
     echoes = echoes_for(size, sightings, sizes)

@@ -1,7 +1,9 @@
 import json
 import server/scenarios { day, kill, move_clock, start }
+import ./state { Roller }
 import ./scenes {
-  cut_at, fault_at, finished_cloth, glaring_fault_at, loom_with_key, Mill, open_mill, with_server,
+  cut_at, fault_at, finished_cloth, half_and_whole, post_faults, roller, set_rollers, loom_with_key,
+  Mill, open_mill, with_server,
 }
 
 with scenarios
@@ -9,13 +11,11 @@ with scenarios
 // R1 gets two holes that share a meter, and a fault that runs for 4.1 m.
 fn faulty_roll(mill: Mill) {
   finished_cloth(mill, "C1", "R1")
-  for fault in [
+  post_faults(mill, "R1", [
     fault_at("missing_end", 50_000, 4_100),
     fault_at("hole", 9_900, 30),
     fault_at("hole", 10_100, 30),
-  ] {
-    expect mill.inspector.post("/rolls/R1/faults", fault).status() == 201
-  }
+  ])
 }
 
 test "a roll is graded by its points per 100 m, whichever way it's wound" {
@@ -109,12 +109,6 @@ test "every report follows the mill's own cap, bands and grade limits" {
   })
 }
 
-fn post_faults(mill: Mill, roll: Str, faults: [Text]) {
-  for fault in faults {
-    expect mill.inspector.post("/rolls/{roll}/faults", fault).status() == 201
-  }
-}
-
 // One field of each fault in a roll's report.
 fn of_each_fault(mill: Mill, roll: Str, field: Str) -> List<Int> {
   report = mill.manager.get("/reports/rolls/{roll}")
@@ -133,7 +127,7 @@ test "extra points are charged on top of the table's, through a restart and a ne
   with_server(() => {
     mill = open_mill()
     finished_cloth(mill, "C1", "R1", finished_mm: 100_000)
-    spot = mill.inspector.post("/rolls/R1/faults", glaring_fault_at("oil", 10_000, 1, 2))
+    spot = mill.inspector.post("/rolls/R1/faults", fault_at("oil", 10_000, 1, extra_points: 2))
     post_faults(mill, "R1", [fault_at("slub", 20_000, 100)])
     if each(false, true) {
       kill()
@@ -161,8 +155,8 @@ test "extra points go into a roll's rate and grade, and its loom's total" {
 
     post_faults(mill, "A", [fault_at("oil", 5_000, 1), fault_at("oil", 15_000, 1)])
     post_faults(mill, "B", [
-      glaring_fault_at("oil", 5_000, 1, 2),
-      glaring_fault_at("oil", 15_000, 1, 1),
+      fault_at("oil", 5_000, 1, extra_points: 2),
+      fault_at("oil", 15_000, 1, extra_points: 1),
     ])
 
     for (roll, points, rate, grade) in [("A", 2, 10, "first"), ("B", 5, 25, "second")] {
@@ -181,7 +175,7 @@ test "each roll that has part of a fault is charged its extra points, and the lo
     mill = open_mill()
     finished_cloth(mill, "C1", "R1", finished_mm: 100_000)
     change_penalties(mill, table => { table.bands = one_band(1) })
-    post_faults(mill, "R1", [glaring_fault_at("bar", 30_000, 2_100, 2)])
+    post_faults(mill, "R1", [fault_at("bar", 30_000, 2_100, extra_points: 2)])
     expect of_each_fault(mill, "R1", "points") == [5]
 
     expect mill.inspector.post("/rolls/R1/cut", cut_at(31_500, "A", "B")).status() == 201
@@ -207,7 +201,7 @@ test "a fault with extra points is still in its repeat, and is still traced to i
     _ = mill.loom.post("/cloths/C1/events", `{"kind":"stop","at_mm":40500}`)
     post_faults(mill, "R1", [
       fault_at("oil", 40_000, 1),
-      glaring_fault_at("oil", 40_500, 1, 1),
+      fault_at("oil", 40_500, 1, extra_points: 1),
       fault_at("oil", 41_000, 1),
       fault_at("oil", 41_500, 1),
     ])
@@ -226,7 +220,10 @@ test "extra points never pass the cap, and count in full once that's raised" {
   with_server(() => {
     mill = open_mill()
     finished_cloth(mill, "C1", "R1")
-    post_faults(mill, "R1", [glaring_fault_at("oil", 10_000, 1, 10), fault_at("slub", 10_500, 1)])
+    post_faults(mill, "R1", [
+      fault_at("oil", 10_000, 1, extra_points: 10),
+      fault_at("slub", 10_500, 1),
+    ])
     expect of_each_fault(mill, "R1", "points") == [4, 0]
     expect of_each_fault(mill, "R1", "extra_points") == [10, 0]
     expect points_in_each_report(mill) == [4, 4, 4]
@@ -240,7 +237,7 @@ test "extra points are let off if the first meter is full, though a later one ha
   with_server(() => {
     mill = open_mill()
     finished_cloth(mill, "C1", "R1")
-    post_faults(mill, "R1", [glaring_fault_at("bar", 30_000, 1_010, 2)])
+    post_faults(mill, "R1", [fault_at("bar", 30_000, 1_010, extra_points: 2)])
     expect of_each_fault(mill, "R1", "points") == [5]
 
     // The tail's part begins with those last 10 mm.
@@ -419,11 +416,8 @@ test "a report names each of the loom's rollers that fits" {
   with_server(() => {
     mill = open_mill()
     finished_cloth(mill, "C1", "R1")
-    rollers = [("beam", 900), ("guide", 505), ("take-up", 500)].map(((name, size)) => {
-      json.object().put("name", name).put("circumference_mm", size).finish()
-    })
-
-    _ = mill.manager.put("/looms/L1", "\{\"rollers\":[{rollers.join(",")}]}")
+    rollers = [roller("beam", 900), roller("guide", 505), roller("take-up", 500)]
+    set_rollers(mill.manager, "L1", rollers)
     for at in [0, 400, 800, 1_200] {
       _ = mill.inspector.post("/rolls/R1/faults", fault_at("oil", at, 1))
     }
@@ -434,21 +428,15 @@ test "a report names each of the loom's rollers that fits" {
   })
 }
 
-const half_and_whole: List<(Text, Int)> = [("half", 500), ("whole", 1_000)]
-
-// Posts oil spots on a cloth that hasn't shrunk, from a loom with rollers of these sizes. Returns
+// Posts oil spots on a cloth that hasn't shrunk, from a loom with these rollers. Returns
 // each repeat's circumference, occurrences, spacing and two ends, and the rollers that each spot
 // names.
 fn traced_spots(
   places: [Int],
-  sizes: [(Text, Int)] = half_and_whole,
+  rollers: [Roller] = half_and_whole,
 ) -> (List<List<Int>>, List<Text>) {
   mill = open_mill()
-  rollers = sizes.map(((name, size)) => {
-    json.object().put("name", name).put("circumference_mm", size).finish()
-  })
-
-  _ = mill.manager.put("/looms/L1", "\{\"rollers\":[{rollers.join(",")}]}")
+  set_rollers(mill.manager, "L1", rollers)
   finished_cloth(mill, "C1", "R1", finished_mm: 100_000)
   for at in places {
     _ = mill.inspector.post("/rolls/R1/faults", fault_at("oil", at, 1))
@@ -522,7 +510,7 @@ test "a few strays among a damaged roller's marks don't get a sound roller blame
 test "two damaged rollers are both named, though every other mark of the larger is shared" {
   with_server(() => {
     places = List.filled_by(21, i => i * 400) + [1_000, 3_000, 5_000, 7_000]
-    expect traced_spots(places, [("small", 400), ("large", 1_000)]).0
+    expect traced_spots(places, [roller("small", 400), roller("large", 1_000)]).0
       == [[400, 21, 400, 0, 8_000], [1_000, 9, 1_000, 0, 8_000]]
   })
 }
@@ -530,7 +518,7 @@ test "two damaged rollers are both named, though every other mark of the larger 
 test "two marks side by side are two repeats, in whichever order they're posted" {
   with_server(() => {
     places: List<Int> = [998, 1_497, 2_005, 2_498, 1_014, 1_505, 2_011, 2_510]
-    (repeats, named) = traced_spots(each(places, places.reversed()), [("take-up", 500)])
+    (repeats, named) = traced_spots(each(places, places.reversed()), [roller("take-up", 500)])
     expect repeats.map(it => (it[0], it[1])) == [(500, 4), (500, 4)]
     expect named.all(it => it == "take-up")
   })

@@ -1,4 +1,3 @@
-import json
 import tasks
 import server/scenarios
 import ./scenes { cut_at, fault_at, finished_cloth, Mill, open_mill, with_server }
@@ -51,11 +50,6 @@ fn rewound_roll(mill: Mill) {
   _ = mill.inspector.put("/rolls/R1/winding", `{"winding":"backward"}`)
 }
 
-fn cut_as_wound(winding: Str) -> Text {
-  cut = json.object().put("at_mm", 30_000).put("head", "A").put("tail", "B")
-  cut.put("winding", winding).finish()
-}
-
 // A part's stretch of cloth, its winding, its points and its grade.
 fn part(mill: Mill, id: Str) -> Text {
   (roll, report) = (mill.inspector.get("/rolls/{id}"), mill.manager.get("/reports/rolls/{id}"))
@@ -67,7 +61,9 @@ test "a cut that's posted after a rewinding is measured in the winding that it n
   with_server(() => {
     mill = open_mill()
     rewound_roll(mill)
-    expect mill.inspector.post("/rolls/R1/cut", cut_as_wound("forward")).status() == 201
+    expect mill.inspector.post("/rolls/R1/cut", cut_at(30_000, "A", "B", winding: "forward"))
+        .status()
+      == 201
     expect part(mill, "A") == "0 to 30000, backward, 24, reject"
     expect part(mill, "B") == "30000 to 100000, backward, 0, first"
     expect mill.inspector.get("/rolls/A/faults").int_at("items.0.at_mm") == 19_000
@@ -80,10 +76,12 @@ test "a cut that names the present winding, or none, is measured as the roll is 
   with_server(() => {
     mill = open_mill()
     rewound_roll(mill)
-    expect mill.inspector.post("/rolls/R1/cut", cut_as_wound("sideways")).status() == 400
+    expect mill.inspector.post("/rolls/R1/cut", cut_at(30_000, "A", "B", winding: "sideways"))
+        .status()
+      == 400
     expect mill.inspector.get("/rolls/R1").json_at("cut_into") == "[]"
 
-    cut = each(cut_at(30_000, "A", "B"), cut_as_wound("backward"))
+    cut = each(cut_at(30_000, "A", "B"), cut_at(30_000, "A", "B", winding: "backward"))
     expect mill.inspector.post("/rolls/R1/cut", cut).status() == 201
     expect part(mill, "A") == "70000 to 100000, backward, 0, first"
     expect part(mill, "B") == "0 to 70000, backward, 24, second"

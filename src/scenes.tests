@@ -2,6 +2,8 @@
 import json
 import server/scenarios { TestClient, anonymous, as_user }
 import ./main
+import ./state { Roller }
+import ./units { Label, Length }
 
 pub const first_admin: List<Text> = ["ADMIN_NAME=admin", "ADMIN_PASSWORD=admin password"]
 
@@ -21,9 +23,21 @@ pub fn hired(boss: TestClient, name: Str, role: Str) -> TestClient {
   logged_in(name)
 }
 
+pub fn roller(name: Label, circumference_mm: Length) -> Roller { Roller { name, circumference_mm } }
+
+// Every other mark of the first looks just like the marks of the second.
+pub const half_and_whole: List<Roller> = [roller("half", 500), roller("whole", 1_000)]
+
+pub fn set_rollers(manager: TestClient, loom: Str, rollers: [Roller]) {
+  listed = rollers.map(it => {
+    json.object().put("name", it.name).put("circumference_mm", it.circumference_mm).finish()
+  })
+
+  expect manager.put("/looms/{loom}", "\{\"rollers\":[{listed.join(",")}]}").status() == 200
+}
+
 pub fn loom_with_key(manager: TestClient, id: Str) -> TestClient {
-  rollers = `{"rollers":[{"name":"take-up","circumference_mm":500}]}`
-  expect manager.put("/looms/{id}", rollers).status() == 200
+  set_rollers(manager, id, [roller("take-up", 500)])
   key = manager.post("/looms/{id}/key", "").text_at("key")
   as_user(id).with_header("authorization", "Bearer {key}")
 }
@@ -40,32 +54,62 @@ pub fn open_mill() -> Mill {
   }
 }
 
-// Weaves a cloth, which becomes one roll that's wound forward.
+// Weaves a cloth, which becomes one roll.
 pub fn finished_cloth(
   mill: Mill,
   cloth: Str,
   roll: Str,
   finished_mm: Int = 80_000,
   woven_mm: Int = 100_000,
+  winding: Str = "forward",
 ) {
   _ = mill.loom.post("/cloths", json.object().put("id", cloth).finish())
+  finish_started_cloth(mill, cloth, roll, finished_mm, woven_mm, winding)
+}
+
+pub fn finish_started_cloth(
+  mill: Mill,
+  cloth: Str,
+  roll: Str,
+  finished_mm: Int,
+  woven_mm: Int,
+  winding: Str,
+) {
   _ = mill.loom.put("/cloths/{cloth}/woven", json.object().put("woven_mm", woven_mm).finish())
-  sent = json.object().put("finished_mm", finished_mm).put("roll", roll).put("winding", "forward")
+  sent = json.object().put("finished_mm", finished_mm).put("roll", roll).put("winding", winding)
   expect mill.inspector.post("/cloths/{cloth}/finishing", sent.finish()).status() == 201
 }
 
-pub fn cut_at(at_mm: Int, head: Str, tail: Str) -> Text {
-  json.object().put("at_mm", at_mm).put("head", head).put("tail", tail).finish()
+pub fn post_faults(mill: Mill, roll: Str, faults: [Text]) {
+  for fault in faults {
+    expect mill.inspector.post("/rolls/{roll}/faults", fault).status() == 201
+  }
 }
 
-pub fn fault_at(kind: Str, at_mm: Int, length_mm: Int) -> Text {
-  json.object().put("kind", kind).put("at_mm", at_mm).put("length_mm", length_mm).finish()
+// The rest are the bodies of requests. An argument that's none leaves its field out.
+
+fn measured_at(at_mm: Int, winding: Str?) -> json.Writer {
+  place = json.object().put("at_mm", at_mm)
+  if winding is some(named) { place.put("winding", named) } else { place }
 }
 
-pub fn glaring_fault_at(kind: Str, at_mm: Int, length_mm: Int, extra_points: Int) -> Text {
-  place = json.object().put("at_mm", at_mm).put("length_mm", length_mm)
-  place.put("kind", kind).put("extra_points", extra_points).finish()
+pub fn cut_at(at_mm: Int, head: Str, tail: Str, winding: Str? = none) -> Text {
+  measured_at(at_mm, winding).put("head", head).put("tail", tail).finish()
 }
+
+pub fn fault_at(
+  kind: Str,
+  at_mm: Int,
+  length_mm: Int,
+  extra_points: Int? = none,
+  winding: Str? = none,
+) -> Text {
+  var fault = measured_at(at_mm, winding).put("kind", kind).put("length_mm", length_mm)
+  if extra_points is some(points) { fault = fault.put("extra_points", points) }
+  fault.finish()
+}
+
+pub fn reading_at(at_mm: Int, winding: Str? = none) -> Text { measured_at(at_mm, winding).finish() }
 
 pub fn tag_at(id: Str, woven_mm: Int) -> Text {
   json.object().put("id", id).put("woven_mm", woven_mm).finish()

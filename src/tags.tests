@@ -2,7 +2,8 @@ import json
 import tasks
 import server/scenarios { kill, Reply, start }
 import ./scenes {
-  cut_at, fault_at, finished_cloth, hired, loom_with_key, Mill, open_mill, tag_at, with_server,
+  cut_at, fault_at, finish_started_cloth, finished_cloth, post_faults, reading_at, hired,
+  loom_with_key, Mill, open_mill, tag_at, with_server,
 }
 
 with scenarios
@@ -98,13 +99,11 @@ fn tagged_cloth(mill: Mill, winding: Str) {
     expect mill.loom.post("/cloths/C1/tags", tag_at(id, at)).status() == 201
   }
 
-  _ = mill.loom.put("/cloths/C1/woven", `{"woven_mm":100000}`)
-  sent = json.object().put("finished_mm", 90_000).put("roll", "R").put("winding", winding)
-  expect mill.inspector.post("/cloths/C1/finishing", sent.finish()).status() == 201
+  finish_started_cloth(mill, "C1", "R", finished_mm: 90_000, woven_mm: 100_000, winding)
 }
 
 fn find(mill: Mill, roll: Str, tag: Str, at_mm: Int) -> Reply {
-  mill.inspector.put("/rolls/{roll}/tags/{tag}", json.object().put("at_mm", at_mm).finish())
+  mill.inspector.put("/rolls/{roll}/tags/{tag}", reading_at(at_mm))
 }
 
 fn find_all(mill: Mill) {
@@ -134,18 +133,16 @@ fn is_refused(reply: Reply, code: Str) -> Bool {
   reply.status() == 422 and reply.text_at("error") == code
 }
 
-fn post_faults(mill: Mill) {
-  expect mill.inspector.post("/rolls/R/faults", fault_at("bar", 25_200, 100)).status() == 201
-  for at in [52_700, 53_175, 53_650, 54_125] {
-    expect mill.inspector.post("/rolls/R/faults", fault_at("oil", at, 1)).status() == 201
-  }
+fn post_bar_and_spots(mill: Mill) {
+  spots = [52_700, 53_175, 53_650, 54_125].map(at => fault_at("oil", at, 1))
+  post_faults(mill, "R", [fault_at("bar", 25_200, 100)] + spots)
 }
 
 test "each tag that's found brings the faults nearer their causes, and changes no points" {
   with_server(() => {
     mill = open_mill()
     tagged_cloth(mill, "forward")
-    post_faults(mill)
+    post_bar_and_spots(mill)
     totals = mill.manager.get("/reports/looms").body
     var report = mill.manager.get("/reports/rolls/R")
     expect kept(mill) == (0, 100_000) and bar(mill) == (28_000, 28_111)
@@ -179,7 +176,7 @@ test "a tag that's forgotten or struck out pins nothing, even after a restart" {
   with_server(() => {
     mill = open_mill()
     tagged_cloth(mill, "forward")
-    post_faults(mill)
+    post_bar_and_spots(mill)
     find_all(mill)
     expect mill.inspector.delete("/rolls/R/tags/T2").status() == 204
     expect readings(mill) == [7_200, none, 81_200]
