@@ -1,7 +1,8 @@
 import json
 import server/scenarios { TestClient }
 import ./scenes {
-  cut_at, fault_at, finished_cloth, loom_with_key, Mill, open_mill, tag_at, with_server,
+  cut_at, fault_at, faulty_roll, finished_cloth, loom_with_key, Mill, open_mill, tag_at,
+  with_server,
 }
 
 with scenarios
@@ -111,6 +112,26 @@ test "a filter is applied or refused, however it's written" {
       "loom=L1&loom=L2", "limit=5;loom=L2", "?loom=L2", "+loom=L2", "loom%3DL2", "=L2",
     ] {
       expect mill.manager.get("/reports/rolls?{query}").status() == 400
+    }
+  })
+}
+
+test "a mistyped filter is refused, and doesn't give the totals for all time" {
+  with_server(() => {
+    mill = open_mill()
+    faulty_roll(mill)
+    for (path, name) in [
+      ("/reports/looms?to=2020-01-01T00:00:00Z", "to"),
+      ("/reports/rolls?lom=L1", "lom"),
+      ("/cloths?loom=L1", "loom"),
+    ] {
+      reply = mill.manager.get(path)
+      expect reply.status() == 400 and reply.text_at("error") == "bad_request"
+      expect reply.text_at("message").starts_with("{name}: ")
+    }
+
+    for path in ["/reports/looms?before=2020-01-01T00:00:00Z&limit=5", "/reports/rolls?loom=L1"] {
+      expect mill.manager.get(path).status() == 200
     }
   })
 }

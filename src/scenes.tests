@@ -86,6 +86,32 @@ pub fn post_faults(mill: Mill, roll: Str, faults: [Text]) {
   }
 }
 
+// R1 gets two holes that share a meter, and a fault that runs for 4.1 m.
+pub fn faulty_roll(mill: Mill) {
+  finished_cloth(mill, "C1", "R1")
+  post_faults(mill, "R1", [
+    fault_at("missing_end", 50_000, 4_100),
+    fault_at("hole", 9_900, 30),
+    fault_at("hole", 10_100, 30),
+  ])
+}
+
+// Replaces one setting of the mill's standard.
+pub fn change_standard(mill: Mill, setting: Str, from: Int, to: Int) {
+  standard = mill.manager.get("/standard").body
+  changed = standard.replace("\"{setting}\":{from}", "\"{setting}\":{to}")
+  expect changed != standard and mill.manager.put("/standard", changed).status() == 200
+}
+
+// R1's points in its own report, in the list of grades and in its loom's total.
+pub fn points_in_each_report(mill: Mill) -> List<Int> {
+  [
+    mill.manager.get("/reports/rolls/R1").int_at("points"),
+    mill.manager.get("/reports/rolls").int_at("items.0.points"),
+    mill.manager.get("/reports/looms").int_at("items.0.points"),
+  ]
+}
+
 // The rest are the bodies of requests. An argument that's none leaves its field out.
 
 fn measured_at(at_mm: Int, winding: Str?) -> json.Writer {
