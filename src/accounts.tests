@@ -1,6 +1,6 @@
 import tasks
 import server/scenarios { anonymous, kill, move_clock, start, TestClient }
-import ./scenes { hired, logged_in, new_person, with_server }
+import ./scenes { fault_at, finished_cloth, hired, logged_in, new_person, open_mill, with_server }
 
 with scenarios
 
@@ -39,6 +39,21 @@ fn path_of(name: Str, staff: TestClient) -> Text {
 
 fn login_status(name: Str) -> Int {
   anonymous().post("/login", "name={name}&password={name}+password", :form).status()
+}
+
+test "a removed manager's faults and loom key remain, and don't pass to someone with their name" {
+  with_server(() => {
+    mill = open_mill()  // Mia, its manager, issues the loom's key.
+    finished_cloth(mill, "C1", "R1", finished_mm: 100_000)
+    spot = mill.manager.post("/rolls/R1/faults", fault_at("oil", 5, 1)).text_at("id")
+    admin = logged_in("admin")
+    expect admin.delete(path_of("mia", admin)).status() == 204
+
+    expect mill.manager.get("/looms").status() == 401
+    expect mill.loom.post("/cloths", `{"id":"C2"}`).status() == 201
+    expect admin.get("/reports/rolls/R1").int_at("points") == 1
+    expect hired(admin, "mia", "inspector").delete("/rolls/R1/faults/{spot}").status() == 403
+  })
 }
 
 test "an admin removes another, who then can't get in, even after a restart" {
@@ -82,6 +97,21 @@ test "eleven minutes after logging in, an admin has to log in again to remove an
     again = logged_in("admin")
     expect admin.delete(path_of("ada", admin)).status() == 403
     expect again.delete(path_of("ada", admin)).status() == 204
+  })
+}
+
+test "an admin's old session can add another, and a new password lets them remove one" {
+  with_server(() => {
+    admin = logged_in("admin")
+    _ = hired(admin, "ada", "admin")
+    ada = path_of("ada", admin)
+    move_clock(11m)
+    refusal = admin.delete(ada)
+    expect refusal.status() == 403 and refusal.text_at("error") == "log_in_again"
+    expect admin.post("/people", new_person("abe", "admin")).status() == 201
+
+    passwords = `{"old_password":"admin password","new_password":"warp and weft"}`
+    expect anonymous().with_login(admin.put("/password", passwords)).delete(ada).status() == 204
   })
 }
 

@@ -1,8 +1,8 @@
 import json
-import server/scenarios
+import server/scenarios { Reply }
 import ./scenes {
-  change_standard, cut_at, fault_at, finished_cloth, half_and_whole, open_mill, roller, set_rollers,
-  with_server,
+  change_standard, cut_at, fault_at, finished_cloth, half_and_whole, open_mill, post_faults, roller,
+  set_rollers, with_server,
 }
 import ./state { Roller }
 
@@ -81,9 +81,16 @@ test "a report names each of the loom's rollers that fits" {
   })
 }
 
-// Posts oil spots on a cloth that hasn't shrunk, from a loom with these rollers. Returns
-// each repeat's circumference, occurrences, spacing and two ends, and the rollers that each spot
-// names.
+// Each repeat's circumference, occurrences, spacing and two ends.
+fn repeats_in(report: Reply) -> List<List<Int>> {
+  fields = ["circumference_mm", "occurrences", "spacing_mm", "woven_from_mm", "woven_to_mm"]
+  List.filled_by(report.int_at("repeats.size"), i => {
+    fields.map(field => report.int_at("repeats.{i}.{field}"))
+  })
+}
+
+// Posts oil spots on a cloth that hasn't shrunk, from a loom with these rollers. Returns the
+// repeats, and the rollers that each spot names.
 fn traced_spots(
   places: [Int],
   rollers: [Roller] = half_and_whole,
@@ -96,16 +103,11 @@ fn traced_spots(
   }
 
   report = mill.manager.get("/reports/rolls/R1")
-  fields = ["circumference_mm", "occurrences", "spacing_mm", "woven_from_mm", "woven_to_mm"]
-  repeats = List.filled_by(report.int_at("repeats.size"), i => {
-    fields.map(field => report.int_at("repeats.{i}.{field}"))
-  })
-
   named = List.filled_by(places.size, i => {
     json.decode<List<Text>>(report.json_at("faults.{i}.likely_rollers")).join(" and ")
   })
 
-  (repeats, named)
+  (repeats_in(report), named)
 }
 
 test "one missed mark doesn't get a roller of twice the size blamed" {
@@ -174,5 +176,27 @@ test "two marks side by side are two repeats, in whichever order they're posted"
     (repeats, named) = traced_spots(each(places, places.reversed()), [roller("take-up", 500)])
     expect repeats.map(it => (it[0], it[1])) == [(500, 4), (500, 4)]
     expect named.all(it => it == "take-up")
+  })
+}
+
+test "marks of varying length are a repeat on a forward roll, but are missed on a backward one" {
+  with_server(() => {
+    mill = open_mill()
+    marks =
+      List.filled_by(6, i => fault_at("oil", 1_000 + i * 500, if i % 2 == 0 { 10 } else { 40 }))
+    for winding in ["forward", "backward"] {
+      finished_cloth(mill, winding, winding, finished_mm: 100_000, winding: winding)
+      post_faults(mill, winding, marks)
+    }
+
+    expect repeats_in(mill.manager.get("/reports/rolls/forward")) == [[500, 6, 500, 1_000, 3_500]]
+    expect repeats_in(mill.manager.get("/reports/rolls/backward")).is_empty()
+  })
+}
+
+test "two strays between a larger roller's marks can get the smaller one named in its place" {
+  with_server(() => {
+    (repeats, _) = traced_spots([0, 1_000, 2_000, 3_000, 4_000, 5_000, 1_500, 3_500])
+    expect repeats == [[500, 8, 500, 0, 5_000]]
   })
 }

@@ -1,7 +1,7 @@
 import server/scenarios
 import ./scenes {
   change_standard, cut_at, faulty_roll, finished_cloth, loom_with_key, Mill, open_mill,
-  points_in_each_report, with_server,
+  points_in_each_report, post_faults, fault_at, with_server,
 }
 
 with scenarios
@@ -77,6 +77,18 @@ test "every report follows the mill's own cap, bands and grade limits" {
       change_standard(mill, limit, from, to)
       expect mill.manager.get("/reports/rolls/R1").text_at("grade") == grade
       expect mill.manager.get("/reports/rolls").text_at("items.0.grade") == grade
+    }
+  })
+}
+
+test "a fault is charged where it begins as woven, which on a backward roll is its far end" {
+  with_server(() => {
+    mill = open_mill()
+    for (winding, points) in [("forward", [4, 0]), ("backward", [4, 4])] {
+      finished_cloth(mill, winding, winding, finished_mm: 100_000, winding: winding)
+      post_faults(mill, winding, [fault_at("bar", 0, 300), fault_at("bar", 900, 500)])
+      report = mill.manager.get("/reports/rolls/{winding}")
+      expect [0, 1].map(i => report.int_at("faults.{i}.points")) == points
     }
   })
 }

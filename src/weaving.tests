@@ -1,6 +1,6 @@
 import tasks
 import server/scenarios { move_clock, TestClient }
-import ./scenes { loom_with_key, Mill, open_mill, with_server }
+import ./scenes { loom_with_key, Mill, open_mill, tag_at, with_server }
 
 with scenarios
 
@@ -53,6 +53,21 @@ test "a cloth can't end before an event, until a manager strikes that out" {
     expect inspector.delete("/cloths/C1/events/{wild}").status() == 403
     expect manager.delete("/cloths/C1/events/{wild}").status() == 204
     expect loom.put("/cloths/C1/woven", `{"woven_mm":1000}`).status() == 200
+  })
+}
+
+test "a length that's short of both an event and a tag is refused for the event first" {
+  with_server(() => {
+    Mill { manager, loom, .. } = open_mill()
+    _ = loom.post("/cloths", `{"id":"C1"}`)
+    stop = loom.post("/cloths/C1/events", `{"kind":"stop","at_mm":2000}`).text_at("id")
+    _ = loom.post("/cloths/C1/tags", tag_at("T1", 3_000))
+    first = loom.put("/cloths/C1/woven", `{"woven_mm":1000}`)
+    expect first.status() == 409 and first.text_at("error") == "event_past_the_end"
+
+    expect manager.delete("/cloths/C1/events/{stop}").status() == 204
+    second = loom.put("/cloths/C1/woven", `{"woven_mm":1000}`)
+    expect second.status() == 409 and second.text_at("error") == "tag_past_the_end"
   })
 }
 
