@@ -10,6 +10,9 @@ import server/verbs { Verbs }
 import ./paging { CheckedQuery, Page, Paging }
 import ./state { database, Role }
 
+// Someone who logged in this recently can be trusted with what a stolen session mustn't do.
+pub const recent_login = 10m
+
 pub fn add_routes(edit router: http.Router<Text>) {
   router.write("POST /logout", log_out)
   router.read("GET /people", list_people)
@@ -97,13 +100,14 @@ fn permission_to_remove(
   id: Str,
   session_age: Duration?,
 ) -> members.Permission {
+  // This gives the ten minutes itself, so that it would notice a mistake in `recent_login`.
   claim before members.allowed_by_app() {
     tx.role == Role.admin.rank and id != tx.user_id and session_age is some(age) and age <= 10m
   }
 
   are_both_admins = tx.role == Role.admin.rank and tx.members.get(id)?.role == Role.admin.rank
   if not are_both_admins or id == tx.user_id { return members.as_staff(manager) }
-  if not (session_age is some(age) and age <= 10m) {
+  if not (session_age is some(age) and age <= recent_login) {
     fail error.forbidden("log in again to remove an admin", code: "log_in_again")
   }
 

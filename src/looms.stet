@@ -8,6 +8,7 @@ import server/http { Request, Response, SignedIn, Staff }
 import server/members
 import server/saved_state { Tx }
 import server/verbs { Verbs }
+import ./accounts { recent_login }
 import ./paging { CheckedQuery, Page, Paging }
 import ./state { database, Loom, Rollers }
 import ./units { Label }
@@ -41,7 +42,7 @@ fn set_loom(manager: Staff<Text>, request: Request, id: Label, setup: LoomSetup)
   })
 }
 
-// A loom has one key, so this ends any that it had. Ten minutes after logging in, the manager has
+// A loom has one key, so this ends any that it had. Unless their login is recent, the manager has
 // to send their password, so that a stolen session can't make a key that outlasts it.
 // `api_keys` needs the `SignedIn` that `HasRole` holds and `Staff` lacks. 1 is a manager's rank.
 fn issue_key(manager: verbs.HasRole<Text, 1>, request: Request, id: Label) -> Response {
@@ -55,7 +56,7 @@ fn issue_key(manager: verbs.HasRole<Text, 1>, request: Request, id: Label) -> Re
     password,
     id,
     database,
-    password_grace: 600s,
+    password_grace: recent_login,
     rights: :team(id),
     replaces: latest.map(key => auth.Replaces { id: key.id }),
     (state, tx, issued) => {
