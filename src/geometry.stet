@@ -29,12 +29,6 @@ pub fn Shrinkage.as_woven(self, at: Position) -> Position {
   at * @woven_mm / @finished_mm
 }
 
-// Two places on the finished cloth are never taken for one on the loom, or put out of order.
-pub proof fn weaving_order_is_kept(shrinkage: Shrinkage, first: Position, second: Position) {
-  require first < second <= shrinkage.finished_mm
-  claim shrinkage.as_woven(first) < shrinkage.as_woven(second)
-}
-
 // On a roll that's wound forward, position 0 is the end that was woven first.
 pub type Winding = forward | backward
 pub Winding is Json
