@@ -4,7 +4,8 @@ import json { Json }
 import server/http { Created, Reply, Request, Response, SignedIn }
 import server/saved_state { Tx }
 import server/verbs { Verbs }
-import ./geometry { Piece, Span, Winding }
+import ./geometry { Piece, Span }
+import ./measuring { MeasuredWinding }
 import ./paging { CheckedQuery, Page, Paging }
 import ./scale { Scale }
 import ./scoring { Points }
@@ -63,13 +64,11 @@ pub proof fn place_ignores_extra_points(
     == view(id, fault, piece, scale).map(shown => FaultView { ..shown, extra_points })
 }
 
-// `winding` is how the roll was wound when the fault was measured, if it may have been rewound
-// since.
 data NewFault {
   kind: FaultKind,
   at_mm: Position,
   length_mm: Length = 1,
-  winding: Winding? = none,
+  winding: MeasuredWinding = none,
   extra_points: Points = 0,
   note: Note = "",
 }
@@ -80,16 +79,9 @@ NewFault is Json
 fn add_fault(person: SignedIn<Text>, request: Request, id: Label, new: NewFault) -> Response {
   database.write(request, person, (state, tx) => {
     roll = error.found(state.rolls.get(id))
-    end = new.at_mm + new.length_mm
-    if end > roll.piece.length() {
-      fail error.new(422, "that's past the end of the roll", code: "past_the_end")
-    }
-
-    as_measured = roll.piece.wound(new.winding else roll.piece.winding)
-    span = as_measured.on_cloth(Span { start: new.at_mm, end })
     fault = Fault {
       kind: new.kind,
-      span,
+      span: measuring.fault_span(roll.piece, new.winding, new.at_mm, new.length_mm),
       note: new.note,
       inspector: tx.user_id,
       extra_points: new.extra_points,

@@ -5,6 +5,7 @@ import json { Json }
 import server/http { Created, Reply, Request, Response, SignedIn }
 import server/verbs { Verbs }
 import ./geometry { Piece, Shrinkage, Span, Winding }
+import ./measuring { MeasuredWinding }
 import ./paging { CheckedQuery, Page, Paging }
 import ./state { database, Roll, State }
 import ./units { Label, Length }
@@ -135,22 +136,16 @@ fn rewind_roll(person: SignedIn<Text>, request: Request, id: Label, sent: Rewind
   })
 }
 
-// `winding` is how the roll was wound when the cut was measured, if it may have been rewound since.
-data Cut is Json { at_mm: Length, head: Label, tail: Label, winding: Winding? = none }
+data Cut is Json { at_mm: Length, head: Label, tail: Label, winding: MeasuredWinding = none }
 data CutView is Json { head: RollView, tail: RollView }
 
 // Both parts get new labels, so that a label always means the same stretch of cloth.
 fn cut_roll(person: SignedIn<Text>, request: Request, id: Label, cut: Cut) -> Response {
   database.write(request, person, (state, _) => {
     var roll = uncut_roll(state, id)
-    if cut.at_mm >= roll.piece.length() {
-      fail error.new(422, "a cut has to be inside the roll", code: "past_the_end")
-    }
-
-    as_measured = roll.piece.wound(cut.winding else roll.piece.winding)
-    (head_piece, tail_piece) = as_measured.cut(cut.at_mm)
-    head = add_roll(edit state, cut.head, roll.cloth, head_piece.wound(roll.piece.winding))
-    tail = add_roll(edit state, cut.tail, roll.cloth, tail_piece.wound(roll.piece.winding))
+    (head_piece, tail_piece) = measuring.cut_parts(roll.piece, cut.winding, cut.at_mm)
+    head = add_roll(edit state, cut.head, roll.cloth, head_piece)
+    tail = add_roll(edit state, cut.tail, roll.cloth, tail_piece)
     roll.cut_into = [cut.head, cut.tail]
     state.rolls.put(id, roll)
     Created(CutView { head, tail }).respond()

@@ -4,7 +4,7 @@ import error
 import json { Json }
 import server/http { Request, Response, SignedIn, Staff }
 import server/verbs { Verbs }
-import ./geometry { Winding }
+import ./measuring { Distance, MeasuredWinding }
 import ./paging { CheckedQuery, Page, Paging }
 import ./scale { Pin }
 import ./state { database, Tag }
@@ -42,11 +42,7 @@ fn strike_out_tag(manager: Staff<Text>, request: Request, id: Label, tag: Label)
   })
 }
 
-// This has no upper limit, since any place past the roll's end gets the same refusal.
-type Distance = Int where it >= 0
-
-// `winding` is how the roll was wound when the tag was found, if it may have been rewound since.
-data Reading is Json { at_mm: Distance, winding: Winding? = none }
+data Reading is Json { at_mm: Distance, winding: MeasuredWinding = none }
 
 // The roll may have been cut since it was inspected. Its label still means the same cloth.
 fn find_tag(
@@ -59,12 +55,8 @@ fn find_tag(
   database.write(request, person, (state, _) => {
     roll = error.found(state.rolls.get(id))
     var found = error.found(state.tags.get((roll.cloth, tag)))
-    if sent.at_mm > roll.piece.length() {
-      fail error.new(422, "that's past the end of the roll", code: "past_the_end")
-    }
-
-    as_measured = roll.piece.wound(sent.winding else roll.piece.winding)
-    pin = Pin { finished_mm: as_measured.line_on_cloth(sent.at_mm), woven_mm: found.woven_mm }
+    finished_mm = measuring.tag_line(roll.piece, sent.winding, sent.at_mm)
+    pin = Pin { finished_mm, woven_mm: found.woven_mm }
     if not state.fits(roll.cloth, tag, pin) {
       fail error.new(422, "that doesn't fit the cloth's ends or its other tags", code: "doesnt_fit")
     }
