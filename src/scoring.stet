@@ -55,11 +55,15 @@ fn points_due(bands: [Band], length: Int) -> Points {
 // A fault, or the part of one that's on the stretch being scored.
 pub data Flaw { kind: FaultKind, span: Span, extra_points: Points }
 
-// A band's points and a fault's extra points together.
-pub type TotalPoints = Int where 0 <= it <= 2_000
+// The points for one meter of one flaw, which are at most a band's and the flaw's extra points.
+pub type MeterPoints = Int where 0 <= it <= 2_000
 
-// Points for one meter or less of a flaw, placed where that part begins. `flaw` is its index.
-pub data Penalty { flaw: Size, at: Position, points: TotalPoints }
+// What's due for one meter or less of a flaw, before the cap. `flaw` is the flaw's index, and `at`
+// is where that meter of it begins.
+pub data Due { flaw: Size, at: Position, points: MeterPoints }
+
+// What's charged for that meter, which is less than what's due if the cap lets some off.
+pub data Charge { due: Due, points: MeterPoints }
 
 // Returns the points that each flaw is charged. All of them lie within `stretch`.
 pub fn points_by_flaw(flaws: [Flaw], stretch: Span, table: PenaltyTable) -> List<Int> {
@@ -73,7 +77,7 @@ pub fn points_by_flaw(flaws: [Flaw], stretch: Span, table: PenaltyTable) -> List
 
   charged = charges(flaws, table)
   var points = List.filled(flaws.size, 0)
-  for charge in charged { points[charge.flaw] += charge.points }
+  for charge in charged { points[charge.due.flaw] += charge.points }
 
   proof meters_add_up(charged, stretch.start, stretch.length().ceil_div(meter), table.cap_per_meter)
   points
@@ -84,44 +88,44 @@ pub spec fn most_points(stretch: Span, table: PenaltyTable) -> Int {
   table.cap_per_meter * (stretch.end - stretch.start).ceil_div(meter)
 }
 
-pub spec fn points_for(penalties: [Penalty], flaw: Int) -> Int {
-  penalties.sum(penalty => if penalty.flaw == flaw { penalty.points } else { 0 })
+pub spec fn points_for(charged: [Charge], flaw: Int) -> Int {
+  charged.sum(charge => if charge.due.flaw == flaw { charge.points } else { 0 })
 }
 
-spec fn points_between(penalties: [Penalty], start: Int, end: Int) -> Int {
-  penalties.sum(penalty => if start <= penalty.at < end { penalty.points } else { 0 })
+spec fn points_between(charged: [Charge], start: Int, end: Int) -> Int {
+  charged.sum(charge => if start <= charge.due.at < end { charge.points } else { 0 })
 }
 
 // A stretch of several meters holds at most that many caps.
-proof fn meters_add_up(penalties: [Penalty], start: Position, meters: Int, cap: Int) {
-  require 0 <= meters <= 10_000, every at: Int { points_in_meter(penalties, at) <= cap }
-  claim points_between(penalties, start, start + meters * meter) <= cap * meters
+proof fn meters_add_up(charged: [Charge], start: Position, meters: Int, cap: Int) {
+  require 0 <= meters <= 10_000, every at: Int { points_in_meter(charged, at) <= cap }
+  claim points_between(charged, start, start + meters * meter) <= cap * meters
 
   if meters > 0 {
-    meters_add_up(penalties, start, meters - 1, cap)
+    meters_add_up(charged, start, meters - 1, cap)
     last = start + (meters - 1) * meter
-    prove points_between(penalties, start, last + meter)
-      == points_between(penalties, start, last) + points_in_meter(penalties, last)
+    prove points_between(charged, start, last + meter)
+      == points_between(charged, start, last) + points_in_meter(charged, last)
   }
 }
 
 // Returns what's charged for each meter of each flaw, in the order that they were woven.
-pub fn charges(flaws: [Flaw], table: PenaltyTable) -> List<Penalty> {
+pub fn charges(flaws: [Flaw], table: PenaltyTable) -> List<Charge> {
   claim every start: Int { points_in_meter(result, start) <= table.cap_per_meter }
-  claim has_each_meter_once(result, flaws)
+  claim has_each_meter_once(result.map(charge => charge.due), flaws)
 
   // Nothing is overcharged, and only a full meter lets a fault off any of its points.
   claim every charge in result {
-    charge.flaw < flaws.size and flaws[charge.flaw].span.covers(charge.at) and {
-      due = due_at(flaws[charge.flaw], charge.at, table)
-      is_full = points_in_meter(result, charge.at - meter + 1) == table.cap_per_meter
-      charge.points == due or (charge.points < due and is_full)
+    due = charge.due
+    is_due_for(due, flaws, table) and {
+      is_full = points_in_meter(result, due.at - meter + 1) == table.cap_per_meter
+      charge.points == due.points or (charge.points < due.points and is_full)
     }
   }
 
-  var due = penalties_due(flaws, table)
-  due.sort_by_int(penalty => penalty.at)
-  capped(due, table.cap_per_meter)
+  var dues = dues_of(flaws, table)
+  dues.sort_by_int(due => due.at)
+  capped(dues, table.cap_per_meter)
 }
 
 // A flaw's meters are counted from where it begins, and the last may be shorter.
@@ -129,15 +133,15 @@ spec fn begins_a_meter(span: Span, at: Int) -> Bool {
   span.covers(at) and (at - span.start) % meter == 0
 }
 
-spec fn count_at(penalties: [Penalty], flaw: Int, at: Int) -> Int {
-  penalties.count(penalty => penalty.flaw == flaw and penalty.at == at)
+spec fn count_at(dues: [Due], flaw: Int, at: Int) -> Int {
+  dues.count(due => due.flaw == flaw and due.at == at)
 }
 
-// There's one penalty for each meter of each flaw, and there are no others.
-pub spec fn has_each_meter_once(penalties: [Penalty], flaws: [Flaw]) -> Bool {
+// Each meter of each flaw is due once, and nothing else is due.
+pub spec fn has_each_meter_once(dues: [Due], flaws: [Flaw]) -> Bool {
   every index: Int, at: Int {
     is_due = 0 <= index < flaws.size and begins_a_meter(flaws[index].span, at)
-    count_at(penalties, index, at) == if is_due { 1 } else { 0 }
+    count_at(dues, index, at) == if is_due { 1 } else { 0 }
   }
 }
 
@@ -153,28 +157,30 @@ pub spec fn due_at(flaw: Flaw, at: Position, table: PenaltyTable) -> Int {
   if at == flaw.span.start { by_table + flaw.extra_points } else { by_table }
 }
 
-fn penalties_due(flaws: [Flaw], table: PenaltyTable) -> List<Penalty> {
-  claim has_each_meter_once(result, flaws)
-  claim every it in result {
-    it.flaw < flaws.size
-      and flaws[it.flaw].span.covers(it.at)
-      and it.points == due_at(flaws[it.flaw], it.at, table)
-  }
+spec fn is_due_for(due: Due, flaws: [Flaw], table: PenaltyTable) -> Bool {
+  due.flaw < flaws.size
+    and flaws[due.flaw].span.covers(due.at)
+    and due.points == due_at(flaws[due.flaw], due.at, table)
+}
 
-  var due = List<Penalty>()
+fn dues_of(flaws: [Flaw], table: PenaltyTable) -> List<Due> {
+  claim has_each_meter_once(result, flaws)
+  claim every due in result { is_due_for(due, flaws, table) }
+
+  var dues = List<Due>()
   for index, flaw in flaws {
-    invariant has_each_meter_once(due, flaws[..index])
+    invariant has_each_meter_once(dues, flaws[..index])
 
     bands = table.bands_by_kind.get(flaw.kind) else table.bands
     for at in flaw.span.start..flaw.span.end by meter {
       invariant every i: Int, place: Int {
         is_done =
           0 <= i <= index and begins_a_meter(flaws[i].span, place) and (i < index or place < at)
-        count_at(due, i, place) == if is_done { 1 } else { 0 }
+        count_at(dues, i, place) == if is_done { 1 } else { 0 }
       }
 
       extra = if at == flaw.span.start { flaw.extra_points } else { 0 }
-      due.push(Penalty {
+      dues.push(Due {
         flaw: index,
         at,
         points: points_due(bands, min(flaw.span.end - at, meter)) + extra,
@@ -182,35 +188,32 @@ fn penalties_due(flaws: [Flaw], table: PenaltyTable) -> List<Penalty> {
     }
   }
 
-  due
+  dues
 }
 
 // A meter may start anywhere, and not just at a whole number of meters.
-pub spec fn points_in_meter(penalties: [Penalty], start: Int) -> Int {
-  penalties.sum(penalty => if start <= penalty.at < start + meter { penalty.points } else { 0 })
+pub spec fn points_in_meter(charged: [Charge], start: Int) -> Int {
+  charged.sum(charge => if start <= charge.due.at < start + meter { charge.points } else { 0 })
 }
 
-// Charges each penalty as much as still fits in the meter that ends with it.
-fn capped(due: [Penalty], cap: Cap) -> List<Penalty> {
-  proved require due.sorted((a, b) => a.at < b.at)
+// Charges as much of each due as still fits in the meter that ends with it.
+fn capped(dues: [Due], cap: Cap) -> List<Charge> {
+  proved require dues.sorted((a, b) => a.at < b.at)
   claim every start: Int { points_in_meter(result, start) <= cap }
-  claim result.size == due.size
-  claim every flaw: Int, at: Int { count_at(result, flaw, at) == count_at(due, flaw, at) }
-  claim every i, charge in result {
-    charge.flaw == due[i].flaw and charge.at == due[i].at and charge.points <= due[i].points
-  }
+  claim result.map(charge => charge.due) == dues
+  claim every charge in result { charge.points <= charge.due.points }
 
   // Only a full meter lets a fault off any of its points.
-  claim every i, charge in result {
-    charge.points == due[i].points or points_in_meter(result, charge.at - meter + 1) == cap
+  claim every charge in result {
+    charge.points == charge.due.points or points_in_meter(result, charge.due.at - meter + 1) == cap
   }
 
   // `load` is the points from `oldest` on, which are those of the last meter.
-  var charged = List<Penalty>(), oldest = 0, load = 0
-  for done, penalty in due {
+  var charged = List<Charge>(), oldest = 0, load = 0
+  for done, due in dues {
     invariant charged.size == done and 0 <= oldest <= done
     invariant every i, charge in charged {
-      charge.flaw == due[i].flaw and charge.at == due[i].at and charge.points <= due[i].points
+      charge.due == dues[i] and charge.points <= dues[i].points
     }
 
     invariant load == charged[oldest..].sum(charge => charge.points) and load <= cap
@@ -218,16 +221,16 @@ fn capped(due: [Penalty], cap: Cap) -> List<Penalty> {
     // A new charge only adds to the meters that hold it, and `load` is the fullest of those.
     invariant every start: Int { points_in_meter(charged, start) <= cap }
 
-    while oldest < charged.size and charged[oldest].at <= penalty.at - meter {
+    while oldest < charged.size and charged[oldest].due.at <= due.at - meter {
       invariant load == charged[oldest..].sum(charge => charge.points) and load <= cap
 
       load -= charged[oldest].points
       oldest += 1
     }
 
-    proof last_meter_is_fullest(charged, oldest, penalty.at)
-    points = min(penalty.points, cap - load)
-    charged.push(Penalty { ..penalty, points })
+    proof last_meter_is_fullest(charged, oldest, due.at)
+    points = min(due.points, cap - load)
+    charged.push(Charge { due, points })
     load += points
   }
 
@@ -235,10 +238,10 @@ fn capped(due: [Penalty], cap: Cap) -> List<Penalty> {
 }
 
 // Of the meters that hold `at`, the one that ends there has the most of the earlier points.
-proof fn last_meter_is_fullest(earlier: [Penalty], oldest: Int, at: Int) {
+proof fn last_meter_is_fullest(earlier: [Charge], oldest: Int, at: Int) {
   require 0 <= oldest <= earlier.size
-  require every i in 0..oldest { earlier[i].at <= at - meter }
-  require every i in oldest..earlier.size { at - meter < earlier[i].at <= at }
+  require every i in 0..oldest { earlier[i].due.at <= at - meter }
+  require every i in oldest..earlier.size { at - meter < earlier[i].due.at <= at }
   claim points_in_meter(earlier, at - meter + 1) == earlier[oldest..].sum(it => it.points)
   claim every start: Int {
     if start > at - meter {
