@@ -11,77 +11,16 @@ import ./geometry { Span, Winding }
 import ./grading { Grade }
 import ./paging { CheckedQuery, Page, PageSize }
 import ./repeats { Repeat, RepeatRule, Sighting }
-import ./scoring { Flaw, most_points, PenaltyTable }
+import ./scored_faults { score, Scored }
+import ./scoring { most_points }
 import ./standard { Standard }
-import ./state { database, Fault, Roll, State }
+import ./state { database, Roll, State }
 import ./units { Label, meter }
 
 pub fn add_routes(edit router: http.Router<Text>) {
   router.read("GET /reports/rolls", list_grades)
   router.read("GET /reports/rolls/:id", show_roll_report)
   router.read("GET /reports/looms", list_loom_totals)
-}
-
-// A fault, with the points that it's charged on one stretch of cloth.
-data Scored { id: Text, fault: Fault, points: Int }
-
-// Returns each of a cloth's faults that has any part within `span`, with no points yet, and that
-// part.
-fn faults_within(state: State, cloth: Str, span: Span) -> (List<Scored>, List<Flaw>) {
-  claim are_parts_of(result.1, result.0, state, cloth, span)
-  claim every id: Text {
-    is_within =
-      state.faults.row((cloth, id)) is some(fault) and fault.span.overlap(span) is not none
-    result.0.count(it => it.id == id) == if is_within { 1 } else { 0 }
-  }
-
-  var scored = List<Scored>(), flaws = List<Flaw>()
-  for row in state.faults.all().under(cloth) {
-    invariant are_parts_of(flaws, scored, state, cloth, span)
-    invariant every id: Text {
-      is_within =
-        state.faults.row((cloth, id)) is some(stored) and stored.span.overlap(span) is not none
-      scored.count(it => it.id == id)
-        == if is_within and not _rest.rows_left().has((cloth, id)) { 1 } else { 0 }
-    }
-
-    fault = row.value()
-    part = fault.span.overlap(span) else continue
-    flaws.push(Flaw { kind: fault.kind, span: part, extra_points: fault.extra_points })
-    scored.push(Scored { id: row.key().1, fault, points: 0 })
-  }
-
-  (scored, flaws)
-}
-
-spec fn are_parts_of(flaws: [Flaw], found: [Scored], state: State, cloth: Str, span: Span) -> Bool {
-  flaws.size == found.size and every i, it in found {
-    state.faults.row((cloth, it.id)) == it.fault
-      and flaws[i].kind == it.fault.kind
-      and flaws[i].extra_points == it.fault.extra_points
-      and it.fault.span.overlap(span) == flaws[i].span
-  }
-}
-
-// Scores what's within `span` as if the rest of the cloth didn't exist. It takes no winding, so
-// reversing a roll can't change the result.
-fn score(state: State, cloth: Str, span: Span, table: PenaltyTable) -> List<Scored> {
-  proved require identical(table, state.standard().penalties)
-  claim result.sum(it => it.points) <= most_points(span, table)
-  claim {
-    (found, parts) = faults_within(state, cloth, span)
-    charged = scoring.charges(parts, table)
-    result.size == found.size and every i, it in result {
-      it.id == found[i].id
-        and it.fault == found[i].fault
-        and it.points == scoring.points_for(charged, i)
-    }
-  }
-
-  var (scored, flaws) = faults_within(state, cloth, span)
-  points = scoring.points_by_flaw(flaws, span, table)
-  for index in 0..scored.size { scored[index].points = points[index] }
-  scored
 }
 
 data RollGrade is Json {
