@@ -4,13 +4,12 @@ import format { Flat }
 import json { Json }
 import server/http { Request, Staff }
 import server/verbs { Verbs }
-import ./causes { Cause, LoomLog, Near }
-import ./cloths { EventView }
+import ./likely_events { EventCause, LoomLog }
+import ./likely_rollers { RepeatView }
 import ./faults { FaultView }
 import ./geometry { Span, Winding }
 import ./grading { Grade }
 import ./paging { CheckedQuery, Page, PageSize }
-import ./repeats { Repeat, RepeatRule, Sighting }
 import ./scored_faults { score, Scored }
 import ./scoring { most_points }
 import ./standard { Standard }
@@ -89,34 +88,11 @@ fn list_grades(_: Staff<Text>, request: Request, wanted: WantedRolls) -> Page<Ro
   })
 }
 
-data EventCause is Json { event: Flat<EventView>, near: Near, distance_mm: Int }
-
-spec fn EventCause.is_within(self, reach_mm: Int, fault: FaultView) -> Bool {
-  place = if @near is :start { fault.woven_from_mm } else { fault.woven_to_mm }
-  @distance_mm == (@event.value.at_mm - place).abs() and @distance_mm <= reach_mm
-}
-
 data FaultReport is Json {
   fault: Flat<FaultView>,
   points: Int,
   likely_events: List<EventCause>,
   likely_rollers: List<Text>,
-}
-
-// This is about the whole cloth, so it may count faults that are on other rolls.
-data RepeatView is Json {
-  roller: Text,
-  circumference_mm: Int,
-  kind: Text,
-  occurrences: Int,
-  spacing_mm: Int,
-  woven_from_mm: Int,
-  woven_to_mm: Int,
-}
-
-spec fn RepeatView.follows(self, rule: RepeatRule) -> Bool {
-  @occurrences >= rule.min_occurrences
-    and (@spacing_mm - @circumference_mm).abs() * 100 <= @circumference_mm * rule.tolerance_percent
 }
 
 data RollReport is Json {
@@ -141,71 +117,24 @@ fn roll_report(state: State, id: Str, roll: Roll) -> RollReport {
 
   standard = state.standard()
   scored = score(state, roll.cloth, roll.piece.span, standard.penalties)
-  on_this_roll = Set.of(scored.map(it => it.id))
-  found = repeats_in_cloth(state, roll, standard.repeats)
-    .filter(repeat => repeat.sightings.any(it => on_this_roll.has(it.id)))
-
-  var rollers_by_fault = Map<Text, List<Text>>()
-  for repeat in found {
-    for sighting in repeat.sightings {
-      rollers_by_fault.get_or_insert(sighting.id, []).push(repeat.roller.name)
-    }
-  }
-
   scale = state.scale_of(roll)
   log = LoomLog(state, roll.cloth)
+  rollers = likely_rollers.of_faults(state, roll, Set.of(scored.map(it => it.id)), standard.repeats)
   reports = scored.map(it => {
     shown = faults.view(it.id, it.fault, roll.piece, scale) else panic("it was scored here")
-    events = log.causes(shown.woven_from_mm, shown.woven_to_mm, standard.event_reach_mm)
+    likely_events = log.likely_events(shown, standard.event_reach_mm)
     FaultReport {
       fault: Flat(shown),
       points: it.points,
-      likely_events: events.map(cause => cause_view(cause)),
-      likely_rollers: rollers_by_fault.get(it.id) else [],
+      likely_events,
+      likely_rollers: rollers.names_by_fault.get(it.id) else [],
     }
   })
 
   RollReport {
     grade: Flat(graded(state, id, roll, scored, standard)),
     faults: reports.sorted_by(it => it.fault.value.at_mm),
-    repeats: found.map(repeat => repeat_view(repeat)),
-  }
-}
-
-// This searches the whole cloth that the roll came from, so that a cut can't hide a repeat.
-fn repeats_in_cloth(state: State, roll: Roll, rule: RepeatRule) -> List<Repeat> {
-  claim every repeat in result { repeat.is_evenly_spaced(rule) }
-
-  scale = state.scale_of(roll)
-  sightings = state.faults.all().under(roll.cloth).map(row => {
-    fault = row.value()
-    Sighting { id: row.key().1, kind: fault.kind, at: scale.as_woven(fault.span.start) }
-  })
-
-  loom = state.looms.get(state.loom_of(roll)) else panic("a loom is never removed")
-  repeats.find(sightings, loom.rollers, rule)
-}
-
-fn cause_view(cause: Cause) -> EventCause {
-  event = cloths.event_view(cause.id, cause.event)
-  EventCause { event: Flat(event), near: cause.near, distance_mm: cause.distance_mm }
-}
-
-fn repeat_view(repeat: Repeat) -> RepeatView {
-  claim every rule: RepeatRule {
-    if repeat.is_evenly_spaced(rule) { result.follows(rule) }
-  }
-
-  occurrences = repeat.sightings.size
-  (first, last) = (repeat.sightings[0], repeat.sightings[occurrences - 1])
-  RepeatView {
-    roller: repeat.roller.name,
-    circumference_mm: repeat.roller.circumference_mm,
-    kind: first.kind,
-    occurrences,
-    spacing_mm: repeat.spacing(),
-    woven_from_mm: first.at,
-    woven_to_mm: last.at,
+    repeats: take rollers.repeats,
   }
 }
 

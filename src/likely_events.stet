@@ -1,5 +1,8 @@
 // Which of the loom's events are the likely causes of a fault.
+import format { Flat }
 import json { Json }
+import ./cloths { EventView }
+import ./faults { FaultView }
 import ./state { Event, EventKind, State }
 import ./units { Position }
 
@@ -27,27 +30,31 @@ pub fn LoomLog.new(state: State, cloth: Str) -> LoomLog {
 pub type Near = start | end
 pub Near is Json
 
-pub data Cause { id: Text, event: Event, near: Near, distance_mm: Int }
+pub data EventCause { event: Flat<EventView>, near: Near, distance_mm: Int }
+pub EventCause is Json
 
-// Returns the likeliest event of each kind for a fault that was woven between `from` and `to`,
-// nearest first. A loom is often stopped to change its yarn, and then the stop shouldn't hide the
-// change.
-pub fn LoomLog.causes(self, from: Position, to: Position, reach_mm: Position) -> List<Cause> {
-  claim every cause in result {
-    cause.distance_mm == (cause.event.at_mm - if cause.near is :start { from } else { to }).abs()
-      and cause.distance_mm <= reach_mm
-  }
+pub spec fn EventCause.is_within(self, reach_mm: Int, fault: FaultView) -> Bool {
+  place = if @near is :start { fault.woven_from_mm } else { fault.woven_to_mm }
+  @distance_mm == (@event.value.at_mm - place).abs() and @distance_mm <= reach_mm
+}
+
+// Returns the likeliest event of each kind, nearest first. A loom is often stopped to change its
+// yarn, and then the stop shouldn't hide the change.
+pub fn LoomLog.likely_events(self, fault: FaultView, reach_mm: Position) -> List<EventCause> {
+  claim every cause in result { cause.is_within(reach_mm, fault) }
 
   found = @tracks.filter_map(track => {
-    track.cause(:start, from, reach_mm) else track.cause(:end, to, reach_mm)
+    track.cause(:start, fault.woven_from_mm, reach_mm)
+      else track.cause(:end, fault.woven_to_mm, reach_mm)
   })
 
   found.sorted_by(cause => cause.distance_mm)
 }
 
-fn Track.cause(self, near: Near, at: Position, reach_mm: Position) -> Cause? {
+fn Track.cause(self, near: Near, at: Position, reach_mm: Position) -> EventCause? {
   index = try nearest(@places, at, reach_mm)
-  Cause { id: @ids[index], event: @events[index], near, distance_mm: (@places[index] - at).abs() }
+  event = cloths.event_view(@ids[index], @events[index])
+  EventCause { event: Flat(event), near, distance_mm: (@places[index] - at).abs() }
 }
 
 // A tie goes to the earlier event, since a cause comes before its effect.
