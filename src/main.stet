@@ -12,8 +12,10 @@ import server/saved_state
 import ./accounts
 import ./cloths
 import ./faults
+import ./loom_totals
 import ./looms
-import ./reports
+import ./roll_grades
+import ./roll_report
 import ./rolls
 import ./standard
 import ./tags
@@ -29,7 +31,9 @@ fn add_routes(edit router: http.Router<Text>) {
   faults.add_routes(edit router)
   tags.add_routes(edit router)
   standard.add_routes(edit router)
-  reports.add_routes(edit router)
+  roll_grades.add_routes(edit router)
+  roll_report.add_routes(edit router)
+  loom_totals.add_routes(edit router)
   router.health("/healthz", () => true)
 }
 
