@@ -1,5 +1,6 @@
 // Which of the loom's rollers are the likely causes of a roll's faults, as a report shows them.
 import json { Json }
+import ./repeat_search
 import ./repeats { Repeat, RepeatRule, Sighting }
 import ./state { Roll, State }
 
@@ -52,7 +53,7 @@ fn repeats_in_cloth(state: State, roll: Roll, rule: RepeatRule) -> List<Repeat> 
   })
 
   loom = state.looms.get(state.loom_of(roll)) else panic("a loom is never removed")
-  repeats.find(sightings, loom.rollers, rule)
+  repeat_search.find(sightings, loom.rollers, rule)
 }
 
 fn repeat_view(repeat: Repeat) -> RepeatView {

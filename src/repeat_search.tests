@@ -1,5 +1,7 @@
 import random
+import ./repeats { Tolerance }
 import ./scenes { half_and_whole, roller }
+import ./units { FaultKind, Position }
 
 const usual = RepeatRule { min_occurrences: 4, tolerance_percent: 3 }
 
