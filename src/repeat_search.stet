@@ -1,7 +1,7 @@
 // Finds a cloth's repeats. It tries each roller in turn, the smallest first, so that a larger one
 // isn't blamed for a smaller one's marks.
 import ./repeats { Repeat, RepeatRule, Sighting }
-import ./run_search { link_up, on_any_run, runs, Standing }
+import ./run_search { RunSearch, Standing }
 import ./state { Roller }
 import ./units { Length }
 
@@ -26,14 +26,12 @@ pub fn find(sightings: [Sighting], rollers: [Roller], rule: RepeatRule) -> List<
       }
     })
 
-    links = link_up(in_order, standings, size, rule.tolerance_percent)
-    found = runs(links, in_order, standings, size, rule)
-    if found.is_empty() { continue }
-    for run in found {
+    var search = RunSearch(in_order, standings, size, rule)
+    if not search.has_repeat() { continue }
+    for i in search.on_any_run() { blamed[i] = blamed[i] else size }
+    for run in search.take_runs() {
       repeats.push(Repeat { roller, sightings: run.map(i => in_order[i]) })
     }
-
-    for i in on_any_run(links, in_order, standings, size, rule) { blamed[i] = blamed[i] else size }
   }
 
   repeats

@@ -234,8 +234,7 @@ test "a roller accounts for just the faults on its runs, whichever a smaller one
   in_order = drawn_marks(seed, [500, 1_000]).sorted_by(it => it.at)
   echoes = rng.sample(in_order, in_order.size / 3)
   standings = in_order.map(it => if echoes.has(it) { Standing.echo } else { Standing.free })
-  links = link_up(in_order, standings, 500, usual.tolerance_percent)
-  expect on_any_run(links, in_order, standings, 500, usual).map(i => in_order[i])
+  expect RunSearch(in_order, standings, 500, usual).on_any_run().map(i => in_order[i])
     == in_order.filter(it => is_on_a_run(it, in_order, 500, echoes))
 }
 
