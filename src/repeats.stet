@@ -65,8 +65,11 @@ pub spec fn Repeat.is_evenly_spaced(self, rule: RepeatRule) -> Bool {
   is_repeat(@sightings, @roller.circumference_mm, rule)
 }
 
+// A gap in a repeat is one turn of the roller, or two if a mark was missed.
+pub type Turns = Int where 1 <= it <= 2
+
 // The turns between two neighbors in a run. No tolerance is wide enough to leave that in doubt.
-pub fn turns_between(a: Sighting, b: Sighting, circumference: Length) -> Int {
+pub fn turns_between(a: Sighting, b: Sighting, circumference: Length) -> Turns {
   if (b.at - a.at) * 2 > circumference * 3 { 2 } else { 1 }
 }
 

@@ -1,7 +1,7 @@
 // The search for one roller's runs. A run is sightings that are spaced by the roller's turns, and
 // it's a repeat if enough of them count. Here it's written as a list of their indexes.
 import ./repeats {
-  is_repeat, is_spaced_by_turns, is_turns_later, marks_that_count, RepeatRule, Sighting,
+  is_repeat, is_spaced_by_turns, is_turns_later, marks_that_count, RepeatRule, Sighting, Turns,
 }
 import ./units { Length }
 
@@ -9,15 +9,15 @@ import ./units { Length }
 // run but doesn't count toward it. One that's `taken` is already in a run.
 pub type Standing = free | echo | taken
 
-// If echoes could be neighbors, a smaller roller's marks would join up strays that are any distance
-// apart.
-fn Standing.may_follow(self, before: Standing) -> Bool {
+// Whether this leaves room for `before` just ahead of it in a run. If echoes could be neighbors, a
+// smaller roller's marks would join up strays that are any distance apart.
+fn Standing.allows(self, before: Standing) -> Bool {
   before is not :taken and not (self is :echo and before is :echo)
 }
 
 // What a sighting adds to a run's count, if it's this many turns after the one before. The first
 // of a run counts as being one turn after.
-fn Standing.worth(self, turns: Int) -> Int {
+fn Standing.worth(self, turns: Turns) -> Int {
   if self is :free and turns == 1 { 1 } else { 0 }
 }
 
@@ -46,7 +46,7 @@ pub type RunSearch {
   pub readonly rule: RepeatRule,
   pub readonly standings: List<Standing>,
   choices: List<Choices> = [],
-}
+} where standings.size == in_order.size
 
 pub fn RunSearch.new(
   in_order: [Sighting],
@@ -54,6 +54,8 @@ pub fn RunSearch.new(
   circumference: Length,
   rule: RepeatRule,
 ) -> RunSearch {
+  proved require is_in_order(in_order)
+
   var search = RunSearch { in_order, circumference, rule, standings }
   search.link_up()
   search
@@ -61,18 +63,31 @@ pub fn RunSearch.new(
 
 // The rules of a run
 
-fn RunSearch.turns_between(self, j: Size, i: Size) -> Int {
-  repeats.turns_between(@in_order[j], @in_order[i], @circumference)
+// Whether the sighting at `i` may come next in a run, this many turns after the one at `j`. Every
+// step of the search asks this.
+inline fn RunSearch.may_follow(self, i: Size, j: Size, turns: Turns) -> Bool {
+  claim result == @are_neighbors(turns, j, i)
+
+  @standings[i].allows(@standings[j])
+    and @off_by(i, j, turns) <= @slack()
+    and @in_order[i].kind == @in_order[j].kind
 }
 
-// Returns the range of indexes of the sightings that are this many turns before the one at `i`.
-fn RunSearch.turns_before(self, i: Size, turns: Int) -> (Size, Size) {
-  place = @in_order[i].at - turns * @circumference
-  slack = @circumference * @rule.tolerance_percent / 100
-  (
-    @in_order[..i].partition_point(it => it.at < place - slack),
-    @in_order[..i].partition_point(it => it.at <= place + slack),
-  )
+fn RunSearch.off_by(self, i: Size, j: Size, turns: Turns) -> Int {
+  (@in_order[i].at - @in_order[j].at - turns * @circumference).abs()
+}
+
+fn RunSearch.slack(self) -> Int { @circumference * @rule.tolerance_percent / 100 }
+
+// Returns the range of indexes to look in for what `i` may follow, this many turns back.
+fn RunSearch.turns_before(self, i: Size, turns: Turns) -> (Size, Size) {
+  (place, slack) = (@in_order[i].at - turns * @circumference, @slack())
+  to = @in_order[..i].partition_point(it => it.at <= place + slack)
+  (@in_order[..to].partition_point(it => it.at < place - slack), to)
+}
+
+fn RunSearch.turns_between(self, j: Size, i: Size) -> Turns {
+  repeats.turns_between(@in_order[j], @in_order[i], @circumference)
 }
 
 fn RunSearch.makes_a_run(self, run: [Size]) -> Bool {
@@ -83,19 +98,11 @@ fn RunSearch.makes_a_run(self, run: [Size]) -> Bool {
     invariant @is_open_run(run[..k])
     invariant if k >= 2 and not is_after_miss { @are_turns_apart(1, run[k - 2], run[k - 1]) }
 
-    sighting = @in_order[i]
     if @standings[i] is :taken { return false }
     if k == 0 { continue }
 
-    j = run[k - 1]
-    turns = @turns_between(j, i)
-    off_by = (sighting.at - @in_order[j].at - turns * @circumference).abs()
-    if off_by * 100 > @circumference * @rule.tolerance_percent { return false }
-    if turns == 2 and is_after_miss { return false }
-    if @in_order[j].kind != sighting.kind or not @standings[i].may_follow(@standings[j]) {
-      return false
-    }
-
+    turns = @turns_between(run[k - 1], i)
+    if not @may_follow(i, run[k - 1], turns) or (turns == 2 and is_after_miss) { return false }
     is_after_miss = turns == 2
   }
 
@@ -126,29 +133,32 @@ fn RunSearch.link_up(edit self) {
 }
 
 // Trying every predecessor keeps a stray fault from breaking a run in two.
-fn RunSearch.choices_at(self, i: Size) -> Choices {
+inline fn RunSearch.choices_at(self, i: Size) -> Choices {
   claim i < @in_order.size and result.without_miss.turns != 2
-  claim if is_in_order(@in_order) {
-    @leads_to(result.best, i) and @leads_to(result.without_miss, i)
-  }
+  claim @leads_to(result.best, i) and @leads_to(result.without_miss, i)
 
-  (sighting, standing) = (@in_order[i], @standings[i])
+  standing = @standings[i]
   var best = Link { counted: standing.worth(1), size: 1 }, without_miss = best
   for turns in 1..=2 {
     if turns == 2 { without_miss = best }
     (from, to) = @turns_before(i, turns)
-    for j in from..to {
-      if not standing.may_follow(@standings[j]) { continue }
+    for offset, earlier in @standings[from..to] {
+      // On a crowded cloth this loop is most of a report's time, so the cheapest tests come first.
+      if not standing.allows(earlier) { continue }
+      j = from + offset
       before = if turns == 1 { @choices[j].best } else { @choices[j].without_miss }
+      counted = before.counted + standing.worth(turns)
+      if counted < best.counted { continue }
+
       link = Link {
         previous: j,
         turns,
-        counted: before.counted + standing.worth(turns),
+        counted,
         size: before.size + 1,
-        error: before.error + (sighting.at - @in_order[j].at - turns * @circumference).abs(),
+        error: before.error + @off_by(i, j, turns),
       }
 
-      if link.rank() < best.rank() and @in_order[j].kind == sighting.kind { best = link }
+      if link.rank() < best.rank() and @may_follow(i, j, turns) { best = link }
     }
   }
 
@@ -165,25 +175,25 @@ pub fn RunSearch.has_repeat(self) -> Bool {
 // `take_runs` finds, since where marks lie close together, its runs may leave a few of them over.
 // Call this first, since it knows nothing of runs that have been taken.
 pub fn RunSearch.on_any_run(self) -> List<Int> {
-  // The most that later sightings can add to a run, if the next is one turn on, or if it's two.
-  var by_one = List.filled(@in_order.size, 0), by_two = List.filled(@in_order.size, 0)
-  for i, sighting in reverse @in_order {
-    onward = @standings[i].worth(1) + max(by_one[i], by_two[i])
-    (from, to) = @turns_before(i, 1)
-    for j in from..to {
-      if onward <= by_one[j] or not @standings[i].may_follow(@standings[j]) { continue }
-      if @in_order[j].kind == sighting.kind { by_one[j] = onward }
-    }
-
-    (far_from, far_to) = @turns_before(i, 2)
-    for j in far_from..far_to {
-      if by_one[i] <= by_two[j] or not @standings[i].may_follow(@standings[j]) { continue }
-      if @in_order[j].kind == sighting.kind { by_two[j] = by_one[i] }
+  // The most that later sightings can add to a run, if the next is one turn on, and if it's two.
+  var ahead = List.filled(@in_order.size, [0, 0])
+  for i in reverse 0..@in_order.size {
+    [by_one, by_two] = ahead[i]
+    for turns in 1..=2 {
+      onward = @standings[i].worth(turns) + if turns == 1 { max(by_one, by_two) } else { by_one }
+      if onward == 0 { continue }
+      (from, to) = @turns_before(i, turns)
+      for j in from..to {
+        if onward > ahead[j][turns - 1] and @may_follow(i, j, turns) {
+          ahead[j][turns - 1] = onward
+        }
+      }
     }
   }
 
   List.filled_by(@in_order.size, i => i).filter(i => {
-    max(@choices[i].best.counted + by_one[i], @choices[i].without_miss.counted + by_two[i])
+    [by_one, by_two] = ahead[i]
+    max(@choices[i].best.counted + by_one, @choices[i].without_miss.counted + by_two)
       >= @rule.min_occurrences
   })
 }
@@ -193,7 +203,6 @@ pub fn RunSearch.on_any_run(self) -> List<Int> {
 // Returns runs that have enough sightings that count, the best one first. No sighting is in two,
 // and those that are left over don't make another.
 pub fn RunSearch.take_runs(edit self) -> List<List<Size>> {
-  proved require is_in_order(@in_order)
   claim every run in result {
     (every index in run { index < @in_order.size })
       and is_repeat(run.map(i => @in_order[i]), @circumference, @rule)
@@ -234,7 +243,6 @@ pub fn RunSearch.take_runs(edit self) -> List<List<Size>> {
 // Goes back from `end` a gap at a time, by the best sighting that hasn't been taken.
 fn RunSearch.run_up_to(self, end: Size) -> List<Size> {
   require end < @in_order.size, @standings[end] is not :taken
-  proved require is_in_order(@in_order)
   claim @is_open_run(result)
 
   var run = List<Size>(), next: Size? = end, is_before_miss = false
@@ -298,7 +306,7 @@ fn RunSearch.nearest_on_its_turn(self, i: Size) -> Size? {
 
 // Terms for the claims above. They rest on repeats.stet, and not on the code that they check.
 
-pub spec fn is_in_order(sightings: [Sighting]) -> Bool {
+spec fn is_in_order(sightings: [Sighting]) -> Bool {
   every i in 0..sightings.size {
     every j in i..sightings.size { sightings[i].at <= sightings[j].at }
   }
@@ -324,17 +332,22 @@ spec fn RunSearch.is_open_run(self, run: [Size]) -> Bool {
     and every i in run { i < @standings.size and @standings[i] is not :taken }
 }
 
+spec fn RunSearch.are_neighbors(self, turns: Int, j: Size, i: Size) -> Bool {
+  i < @in_order.size
+    and j < @in_order.size
+    and @are_turns_apart(turns, j, i)
+    and j < @standings.size
+    and @standings[j] is not :taken
+    and not (@standings.get(i) is some(:echo) and @standings[j] is :echo)
+}
+
 spec fn RunSearch.leads_to(self, link: Link, i: Size) -> Bool {
   if link.previous is some(j) {
-    j < i < @in_order.size
-      and 1 <= link.turns <= 2
-      and @are_turns_apart(link.turns, j, i)
-      and i < @standings.size
-      and @standings[i].may_follow(@standings[j])
+    j < i and 1 <= link.turns <= 2 and @are_neighbors(link.turns, j, i)
   }
 }
 
-pub spec fn has_echoes_apart(run: [Size], standings: [Standing]) -> Bool {
+spec fn has_echoes_apart(run: [Size], standings: [Standing]) -> Bool {
   every k in 1..run.size {
     not (standings.get(run[k - 1]) is some(:echo) and standings.get(run[k]) is some(:echo))
   }
