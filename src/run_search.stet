@@ -82,8 +82,10 @@ fn RunSearch.slack(self) -> Int { @circumference * @rule.tolerance_percent / 100
 // Returns the range of indexes to look in for what `i` may follow, this many turns back.
 fn RunSearch.turns_before(self, i: Size, turns: Turns) -> (Size, Size) {
   (place, slack) = (@in_order[i].at - turns * @circumference, @slack())
-  to = @in_order[..i].partition_point(it => it.at <= place + slack)
-  (@in_order[..to].partition_point(it => it.at < place - slack), to)
+  (
+    @in_order[..i].partition_point(it => it.at < place - slack),
+    @in_order[..i].partition_point(it => it.at <= place + slack),
+  )
 }
 
 fn RunSearch.turns_between(self, j: Size, i: Size) -> Turns {
