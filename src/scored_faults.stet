@@ -29,6 +29,7 @@ fn faults_within(state: State, cloth: Str, stretch: Span) -> List<FaultPart> {
   }
 
   var parts = List<FaultPart>()
+  parts.reserve(state.faults.count_under(cloth))
   for row in state.faults.all().under(cloth) {
     invariant every part in parts { part.is_part_of(state, cloth, stretch) }
     invariant every id: Text {

@@ -168,6 +168,7 @@ fn dues_of(flaws: [Flaw], table: PenaltyTable) -> List<Due> {
   claim every due in result { is_due_for(due, flaws, table) }
 
   var dues = List<Due>()
+  dues.reserve(flaws.sum(flaw => flaw.span.length().ceil_div(meter)))
   for index, flaw in flaws {
     invariant has_each_meter_once(dues, flaws[..index])
 
@@ -210,6 +211,7 @@ fn capped(dues: [Due], cap: Cap) -> List<Charge> {
 
   // `load` is the points from `oldest` on, which are those of the last meter.
   var charged = List<Charge>(), oldest = 0, load = 0
+  charged.reserve(dues.size)
   for done, due in dues {
     invariant charged.size == done and 0 <= oldest <= done
     invariant every i, charge in charged {
