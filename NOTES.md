@@ -4,7 +4,8 @@
 1. Penalty points are whole numbers, and no meter is charged more than the mill's cap, extra points
    included. Only that cap lets a fault off any of its points.
 2. Cutting or rewinding a roll moves no fault and no tag in the original cloth, and a tag moves no fault
-   on a roll. None of the three changes a loom's total, and only a cut changes a roll's points or grade.
+   on a roll. None of the three changes a loom's total, and neither a rewinding nor a tag changes a roll's
+   points or grade.
 3. Withdrawing a fault through a roll never changes the points of a separate roll.
 4. Extra points change no fault's place, likely events or repeats.
 5. A found tag maps exactly to where it was woven, and no two places on a cloth are ever merged, swapped
@@ -93,7 +94,6 @@
 ### Requests and limits
 - A filter that's left blank, as in `?before=`, is the same as none. Only lists refuse a query name, and
   they name the first that they don't take.
-- A retry that comes more than a day later posts its fault or its event again, whatever its idempotency key.
 - A loom has up to 20 rollers. A cloth is up to 10 km long, with up to 20,000 events, 1,000 tags,
   2,000 roll labels, and 5,000 faults that add up to 100 km. A note is up to 500 bytes, a body 64 KiB,
   and a band's points or the cap 1,000.
