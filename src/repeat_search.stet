@@ -17,7 +17,6 @@ pub fn find(sightings: [Sighting], rollers: [Roller], rule: RepeatRule) -> List<
     invariant every repeat in repeats { is_genuine(repeat, sightings, rollers, rule) }
 
     size = roller.circumference_mm
-
     standings = blamed.map(it => {
       if it is some(smaller) and is_much_smaller(smaller, size) {
         Standing.echo

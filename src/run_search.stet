@@ -55,6 +55,7 @@ pub fn RunSearch.new(
   rule: RepeatRule,
 ) -> RunSearch {
   proved require is_in_order(in_order)
+  claim result.standings == old standings
 
   var search = RunSearch { in_order, circumference, rule, standings }
   search.link_up()
