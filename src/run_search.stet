@@ -98,6 +98,7 @@ fn RunSearch.makes_a_run(self, run: [Size]) -> Bool {
 
   var is_after_miss = false
   for k, i in run {
+    // The sightings so far are a run.
     invariant @is_open_run(run[..k])
     invariant if k >= 2 and not is_after_miss { @are_turns_apart(1, run[k - 2], run[k - 1]) }
 
